@@ -1,0 +1,3 @@
+module latency
+
+go 1.23
