@@ -1,0 +1,14 @@
+// What a counter says, whichever generation it came from.
+
+pub type Micros = Int where it >= 0
+
+// The upper end of a layout's last bucket.
+pub const unbounded: Micros = Int.max_value()
+
+// The times that a bucket counts, with both ends included.
+pub data Span { low: Micros, high: Micros } where low <= high
+
+pub type Count = Int where it >= 1
+
+// A saturated bucket's counter hit its limit, so the real number is `count` or anything above it.
+pub data Bucket { span: Span, count: Count, is_saturated: Bool = false }
