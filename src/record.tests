@@ -1,13 +1,5 @@
+import ./helpers { framed }
 import ./old_codec { OldCodec, Timing }
-
-// Gives any body a valid header and checksum.
-fn framed(generation: u8, body: [u8]) -> List<u8> {
-  var packed = concat(["LH", [generation]])
-  packed.put_be16(u16(body.size))
-  packed.extend(body)
-  packed.put_be32(crc.crc32(0, packed))
-  packed
-}
 
 fn damage_in(packed: [u8]) -> Damage? {
   _ = decode(packed) catch damage { return damage }

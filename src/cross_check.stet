@@ -1,0 +1,43 @@
+// Has the old decoder confirm each record that the new one reads.
+import ./bucket { Bucket }
+import ./old_codec { OldBucket, OldCodec, OldRecord }
+import ./record { Record }
+
+pub type Disagreement = refused(Text) | read_differently(function: Text)
+
+// `packed` is exactly one record.
+pub fn decode_confirmed(packed: [u8]) -> Record {
+  claim if succeeds { result == record.decode(packed) }
+  claim if succeeds {
+    any OldCodec.decode(given) returned old_records {
+      given == packed and old_records.size == 1 and agree(result, old_records[0])
+    }
+  }
+
+  decoded = record.decode(packed)
+  old_records = OldCodec.decode(packed) catch e { fail Disagreement.refused(e.message) }
+  expected = OldRecord { function: decoded.function, buckets: decoded.buckets.map(in_old_form) }
+  if old_records != [expected] { fail Disagreement.read_differently(decoded.function) }
+  decoded
+}
+
+spec fn agree(ours: Record, theirs: OldRecord) -> Bool {
+  ours.function == theirs.function
+    and ours.buckets.size == theirs.buckets.size
+    and every at, bucket in ours.buckets {
+      other = theirs.buckets[at]
+      bucket.count == other.count
+        and bucket.is_saturated == other.is_at_limit
+        and bucket.span.low == other.low
+        and bucket.span.high == other.high
+    }
+}
+
+fn in_old_form(bucket: Bucket) -> OldBucket {
+  OldBucket {
+    low: bucket.span.low,
+    high: bucket.span.high,
+    count: bucket.count,
+    is_at_limit: bucket.is_saturated,
+  }
+}
