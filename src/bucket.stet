@@ -12,3 +12,17 @@ pub type Count = Int where it >= 1
 
 // A saturated bucket's counter hit its limit, so the real number is `count` or anything above it.
 pub data Bucket { span: Span, count: Count, is_saturated: Bool = false }
+
+pub fn Span.is_before(self, other: Span) -> Bool {
+  @low < other.low or (@low == other.low and @high < other.high)
+}
+
+pub spec fn total(buckets: [Bucket]) -> Int { buckets.sum(bucket => bucket.count) }
+
+pub spec fn count_in(buckets: [Bucket], span: Span) -> Int {
+  buckets.sum(bucket => if bucket.span == span { bucket.count } else { 0 })
+}
+
+pub spec fn is_saturated_in(buckets: [Bucket], span: Span) -> Bool {
+  any bucket in buckets { bucket.span == span and bucket.is_saturated }
+}
