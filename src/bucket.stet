@@ -26,3 +26,13 @@ pub spec fn count_in(buckets: [Bucket], span: Span) -> Int {
 pub spec fn is_saturated_in(buckets: [Bucket], span: Span) -> Bool {
   any bucket in buckets { bucket.span == span and bucket.is_saturated }
 }
+
+// The counted requests that can't have taken longer than `limit`.
+pub spec fn surely_within(buckets: [Bucket], limit: Int) -> Int {
+  buckets.sum(bucket => if bucket.span.high <= limit { bucket.count } else { 0 })
+}
+
+// The counted requests that may have taken no longer than `limit`.
+pub spec fn possibly_within(buckets: [Bucket], limit: Int) -> Int {
+  buckets.sum(bucket => if bucket.span.low <= limit { bucket.count } else { 0 })
+}

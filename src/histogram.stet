@@ -3,7 +3,7 @@
 // have to guess where the requests fell, or throw away what the finer layout knew.
 part proofs/histogram
 
-import ./bucket { Bucket, Span, count_in, is_saturated_in, total }
+import ./bucket { Bucket, Span, count_in, is_saturated_in, possibly_within, surely_within, total }
 
 pub type Histogram {
   pub readonly buckets: List<Bucket>,
@@ -17,6 +17,14 @@ pub type Histogram {
   // No saturated counter is forgotten, and a large sum isn't mistaken for one.
   claim every span: Span {
     is_saturated_in(@buckets, span) == is_saturated_in(@added, span)
+  }
+
+  // Merging makes no request's time more or less certain.
+  claim every limit: Int {
+    surely_within(@buckets, limit) == surely_within(@added, limit)
+  }
+  claim every limit: Int {
+    possibly_within(@buckets, limit) == possibly_within(@added, limit)
   }
 
   claim is_in_order(@buckets)

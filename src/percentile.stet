@@ -1,0 +1,154 @@
+// Bounds a percentile, which is the shortest time that at least that share of requests stayed
+// within.
+part proofs/percentile
+
+import ./bucket {
+  Bucket, Count, Micros, Span, is_saturated_in, possibly_within, surely_within, total,
+}
+import ./histogram { Histogram }
+
+pub type Percent = Decimal(6) where 0 < it <= 100
+
+const units_in_whole = 100_000_000
+
+// `times` has, for each bucket, how long each of its requests really took.
+pub spec fn could_have_happened(times: [List<Int>], buckets: [Bucket]) -> Bool {
+  times.size == buckets.size and every at, bucket in buckets { fits(times[at], bucket) }
+}
+
+spec fn fits(times: [Int], bucket: Bucket) -> Bool {
+  (times.size == bucket.count or (bucket.is_saturated and times.size > bucket.count))
+    and every time in times { bucket.span.low <= time <= bucket.span.high }
+}
+
+// At least `percent` of the requests took no longer than `limit`.
+pub spec fn holds(times: [List<Int>], percent: Percent, limit: Int) -> Bool {
+  is_enough(within(times, limit), times.sum(group => group.size), percent)
+}
+
+spec fn within(times: [List<Int>], limit: Int) -> Int {
+  times.sum(group => group.count(time => time <= limit))
+}
+
+spec fn is_enough(part: Int, whole: Int, percent: Percent) -> Bool {
+  part * units_in_whole >= whole * percent.units
+}
+
+// The worst case is enough: each request is at the top of its bucket, and a saturated counter that
+// reaches past the limit hides any number of slow ones.
+pub spec fn holds_at_worst(buckets: [Bucket], percent: Percent, limit: Int) -> Bool {
+  is_enough(surely_within(buckets, limit), total(buckets), percent)
+    and not any bucket in buckets { bucket.is_saturated and bucket.span.high > limit }
+}
+
+// The best case is enough. Hidden fast requests can outnumber the slow ones, but never reach 100%.
+pub spec fn holds_at_best(buckets: [Bucket], percent: Percent, limit: Int) -> Bool {
+  is_enough(possibly_within(buckets, limit), total(buckets), percent)
+    or (percent < 100
+      and any bucket in buckets { bucket.is_saturated and bucket.span.low <= limit })
+}
+
+// Returns the times that the percentile could be, or none if there are no requests.
+pub fn bounds(merged: Histogram, percent: Percent) -> Span? {
+  claim (result is none) == (merged.requests == 0)
+
+  // The true percentile is never outside the bounds.
+  claim if result is some(span) {
+    every times: List<List<Int>>, limit: Int {
+      if could_have_happened(times, merged.added) {
+        if holds(times, percent, limit) { limit >= span.low } else { limit < span.high }
+      }
+    }
+  } by {
+    truth_is_between(times, merged.added, percent, limit)
+  }
+
+  // The bounds are no wider than the best and worst cases.
+  claim if result is some(span) {
+    every limit: Int {
+      (limit >= span.low) == holds_at_best(merged.added, percent, limit)
+        and (limit >= span.high) == holds_at_worst(merged.added, percent, limit)
+    }
+  }
+
+  if merged.requests == 0 { return none }
+
+  prove every limit: Int { same_extremes(merged, percent, limit) } by {
+    merging_keeps_extremes(merged, percent, limit)
+  }
+
+  Span { low: lower_bound(merged, percent), high: upper_bound(merged, percent) }
+}
+
+fn lower_bound(merged: Histogram, percent: Percent) -> Micros {
+  require merged.requests > 0
+
+  claim every limit: Int {
+    (limit >= result) == holds_at_best(merged.buckets, percent, limit)
+  }
+
+  fastest = merged.buckets.map(bucket => Cluster { time: bucket.span.low, count: bucket.count })
+  counted = time_at_rank(fastest, rank_of(percent, merged.requests))
+  if percent == 100 { return counted }
+
+  lowest = saturated_buckets(merged).min_by(bucket => bucket.span.low) else return counted
+  min(counted, lowest.span.low)
+}
+
+fn upper_bound(merged: Histogram, percent: Percent) -> Micros {
+  require merged.requests > 0
+
+  claim every limit: Int {
+    (limit >= result) == holds_at_worst(merged.buckets, percent, limit)
+  }
+
+  slowest = merged.buckets.map(bucket => Cluster { time: bucket.span.high, count: bucket.count })
+  counted = time_at_rank(slowest, rank_of(percent, merged.requests))
+  highest = saturated_buckets(merged).max_by(bucket => bucket.span.high) else return counted
+  max(counted, highest.span.high)
+}
+
+fn saturated_buckets(merged: Histogram) -> List<Bucket> {
+  merged.buckets.filter(bucket => bucket.is_saturated)
+}
+
+// Returns the fewest requests that make up `percent` of them all.
+fn rank_of(percent: Percent, requests: Count) -> Int {
+  claim 1 <= result <= requests
+  claim every part: Int { (part >= result) == is_enough(part, requests, percent) }
+
+  Int((i128(requests) * percent.units + units_in_whole - 1) / units_in_whole)
+}
+
+// Some requests that all took the same time.
+data Cluster { time: Micros, count: Count }
+
+spec fn finished_by(clusters: [Cluster], limit: Int) -> Int {
+  clusters.sum(cluster => if cluster.time <= limit { cluster.count } else { 0 })
+}
+
+// The fastest request has rank 1.
+fn time_at_rank(clusters: [Cluster], rank: Int) -> Micros {
+  proved require 1 <= rank <= clusters.sum(cluster => cluster.count)
+
+  claim every limit: Int { (limit >= result) == (finished_by(clusters, limit) >= rank) }
+
+  in_order = clusters.sorted_by(cluster => cluster.time)
+  var passed = 0
+  for at, cluster in in_order {
+    invariant passed < rank and passed == in_order[..at].sum(earlier => earlier.count)
+
+    passed += cluster.count
+    if passed >= rank {
+      prove every limit: Int {
+        (limit >= cluster.time) == (finished_by(clusters, limit) >= rank)
+      } by {
+        splits_at(clusters, in_order, at, limit)
+      }
+
+      return cluster.time
+    }
+  }
+
+  panic("the rank is at most the number of requests")
+}
