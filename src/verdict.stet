@@ -1,0 +1,46 @@
+// Decides whether a function met its targets.
+import ./bucket { Micros, unbounded }
+import ./histogram { Histogram }
+import ./percentile { Percent, could_have_happened, holds, holds_at_best, holds_at_worst }
+
+pub type Limit = Micros where it < unbounded
+
+// At least `percent` of requests should take no longer than `limit`.
+pub data Target { percent: Percent, limit: Limit }
+
+pub type Verdict = met | missed | unknown
+
+pub fn judge(merged: Histogram, target: Target) -> Verdict {
+  // A verdict is true wherever the requests fell within their buckets.
+  claim every times: List<List<Int>> {
+    if result != :unknown and could_have_happened(times, merged.added) {
+      holds(times, target.percent, target.limit) == (result == :met)
+    }
+  }
+
+  // A verdict is given whenever the best and worst cases agree.
+  claim (result == :met)
+    == (merged.requests > 0 and holds_at_worst(merged.added, target.percent, target.limit))
+  claim (result == :missed)
+    == (merged.requests > 0 and not holds_at_best(merged.added, target.percent, target.limit))
+
+  span = percentile.bounds(merged, target.percent) else return :unknown
+  if span.high <= target.limit { return :met }
+  if span.low > target.limit { :missed } else { :unknown }
+}
+
+pub fn judge_all(merged: Histogram, targets: [Target]) -> Verdict {
+  claim (result == :met)
+    == (targets.size > 0 and every target in targets { judge(merged, target) == :met })
+  claim (result == :missed) == any target in targets { judge(merged, target) == :missed }
+
+  overall(targets.map(target => judge(merged, target)))
+}
+
+// With nothing to judge, the answer is unknown, so that an empty file can't pass for a success.
+pub fn overall(verdicts: [Verdict]) -> Verdict {
+  claim (result == :met) == (verdicts.size > 0 and verdicts.all(verdict => verdict == :met))
+
+  if verdicts.has(:missed) { return :missed }
+  if verdicts.is_empty() or verdicts.has(:unknown) { :unknown } else { :met }
+}
