@@ -7,9 +7,13 @@ import ./bucket {
 }
 import ./histogram { Histogram }
 
-pub type Percent = Decimal(6) where 0 < it <= 100
+pub type SixPlaces = Decimal(6)
+pub type Percent = SixPlaces where 0 < it <= 100
 
 const units_in_whole = 100_000_000
+
+// Reads a percentile's label, such as p99.9.
+pub fn parse(text: Str) -> Percent? { Percent.of(try SixPlaces.read(try text.strip_prefix("p"))) }
 
 // `times` has, for each bucket, how long each of its requests really took.
 pub spec fn could_have_happened(times: [List<Int>], buckets: [Bucket]) -> Bool {

@@ -1,0 +1,24 @@
+test "a function has its own targets, or else those for *" {
+  targets = parse("\u{feff}# Goals\r\npay p50 20ms\n\n* p100 1m\npay\tp99.9  1.5s # the tail")
+  expect targets.for_function("pay")
+    == [Target { percent: 50, limit: 20_000 }, Target { percent: 99.9, limit: 1_500_000 }]
+  expect targets.for_function("other") == [Target { percent: 100, limit: 60_000_000 }]
+}
+
+expect parse("").for_function("pay").is_empty()
+
+test "a mistake is reported with its line" {
+  expect parse("\npay p99") fails InvalidLine { number: 2, mistake: :wrong_shape }
+  expect parse("pay p99 1 s") fails InvalidLine { number: 1, mistake: :wrong_shape }
+  expect parse("pay* p99 1s") fails InvalidLine { number: 1, mistake: :invalid_name }
+}
+
+test "a percentile is never rounded or out of range" {
+  percent = each("99", "p", "p0", "p-1", "p100.000001", "p99.9999999")
+  expect parse("pay {percent} 1s") fails InvalidLine { mistake: :invalid_percent, .. }
+}
+
+test "a limit needs a unit, and has to be in range" {
+  limit = each("250", "-1ms", "soon", "99999999999999999999s", "9223372036854775807us")
+  expect parse("pay p99 {limit}") fails InvalidLine { mistake: :invalid_limit, .. }
+}
