@@ -15,6 +15,8 @@ const units_in_whole = 100_000_000
 // Reads a percentile's label, such as p99.9.
 pub fn parse(text: Str) -> Percent? { Percent.of(try SixPlaces.read(try text.strip_prefix("p"))) }
 
+pub fn label(percent: Percent) -> Text { "p{percent.text().without_trailing_zeros()}" }
+
 // `times` has, for each bucket, how long each of its requests really took.
 pub spec fn could_have_happened(times: [List<Int>], buckets: [Bucket]) -> Bool {
   times.size == buckets.size and every at, bucket in buckets { fits(times[at], bucket) }

@@ -8,7 +8,11 @@ pub type Limit = Micros where it < unbounded
 // At least `percent` of requests should take no longer than `limit`.
 pub data Target { percent: Percent, limit: Limit }
 
-pub type Verdict = met | missed | unknown
+pub table Verdict | label: Str {
+  met             | "met"
+  missed          | "missed"
+  unknown         | "can't be judged"
+}
 
 pub fn judge(merged: Histogram, target: Target) -> Verdict {
   // A verdict is true wherever the requests fell within their buckets.

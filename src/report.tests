@@ -1,0 +1,29 @@
+import ./helpers { counted, merged, saturated }
+import ./record { Record }
+
+test "a section has exact bounds, and flags saturation even when the target is met" {
+  requests = merged([saturated(1000, 1999, 65_535), counted(60_000_001, unbounded, 100)])
+  expect section_for("pay", requests, [Target { percent: 99.5, limit: 2000 }], true).text() == """
+    pay: met
+      requests   at least 65,635
+      p50        1ms to 1.999ms
+      p90        1ms to 1.999ms
+      p99        1ms to 1.999ms
+      p99.5      1ms to 1.999ms
+      p99.9      1ms or more
+      bucket     1ms to 1.999ms: at least 65,535
+      bucket     1m0.000001s or more: 100
+      target     p99.5 within 2ms: met
+      SATURATED  a counter for 1ms to 1.999ms hit its limit
+
+    """
+}
+
+test "functions with no records or no target are listed, by name" {
+  var all = Fleet.new()
+  all.add(Record { function: "idle", buckets: [] })
+  expect sections(all, targets.parse("gone p100 1s"), false).map(section => section.text()) == [
+    "gone: can't be judged\n  requests   0\n  target     p100 within 1s: can't be judged\n",
+    "idle: can't be judged\n  requests   0\n  target     none\n",
+  ]
+}
