@@ -102,3 +102,11 @@ pub fn Section.text(self) -> Text {
   for row in @rows { text.add("  {row.label.pad_end(10)} {row.value}\n") }
   text
 }
+
+pub fn summary(all: [Section]) -> Text {
+  tallies = Verdict.all.map(outcome => {
+    "{all.count(section => section.verdict == outcome).with_commas()} {outcome.label}"
+  })
+
+  tallies.join(", ") + "\n"
+}
