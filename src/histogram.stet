@@ -60,6 +60,8 @@ pub fn Histogram.add(edit self, bucket: Bucket) {
 }
 
 fn combined(a: Bucket, b: Bucket) -> Bucket {
+  proved require a.count + b.count <= Int.max_value()
+
   Bucket { span: a.span, count: a.count + b.count, is_saturated: a.is_saturated or b.is_saturated }
 }
 

@@ -11,6 +11,7 @@ pub table Generation | number: u8 | counter_limit: Int {
 fn spans_from(starts: [Int]) -> List<Span> {
   var spans = List<Span>(), low = 0
   for start in starts {
+    if start <= low { panic("a layout's edges rise") }
     spans.push(Span { low, high: start - 1 })
     low = start
   }

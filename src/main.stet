@@ -1,4 +1,6 @@
 // latency [--targets FILE] [--buckets] [FILE...]
+must only panic explicitly
+
 import cli
 import io
 import system

@@ -135,7 +135,7 @@ spec fn finished_by(clusters: [Cluster], limit: Int) -> Int {
 
 // The fastest request has rank 1.
 fn time_at_rank(clusters: [Cluster], rank: Int) -> Micros {
-  proved require 1 <= rank <= clusters.sum(cluster => cluster.count)
+  proved require 1 <= rank <= clusters.sum(cluster => cluster.count) <= Int.max_value()
 
   claim every limit: Int { (limit >= result) == (finished_by(clusters, limit) >= rank) }
 

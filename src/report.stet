@@ -12,24 +12,53 @@ const usual_percents: List<Percent> = [50, 90, 99, 99.9]
 pub data Row { label: Text, value: Text }
 pub data Section { function: Text, verdict: Verdict, rows: List<Row> }
 
-// A function that has a target but no records gets a section too, so that it isn't overlooked.
 pub fn sections(all: Fleet, goals: Targets, lists_buckets: Bool) -> List<Section> {
-  functions = Set.of(all.histograms.keys() + goals.by_function.keys()).keys().sorted()
+  // Every function with records is reported, with each of its counters that hit the limit.
+  claim every function, merged in all.histograms {
+    any section in result {
+      section.function == function and flags_saturation(section.rows, merged.added)
+    }
+  }
+
   no_requests = Histogram.new()
-  functions.map(function => {
+  functions = function_names(all, goals)
+  var made = List<Section>()
+  for at, function in functions {
+    invariant made.size == at and every i in 0..at {
+      made[i].function == functions[i]
+        and if all.histograms.get(functions[i]) is some(held) {
+          flags_saturation(made[i].rows, held.added)
+        }
+    }
+
     merged = all.histograms.get(function) else no_requests
-    section_for(function, merged, goals.for_function(function), lists_buckets)
-  })
+    made.push(section_for(function, merged, goals.for_function(function), lists_buckets))
+  }
+
+  made
+}
+
+spec fn flags_saturation(rows: [Row], buckets: [Bucket]) -> Bool {
+  every bucket in buckets {
+    if bucket.is_saturated { rows.has(saturation_row(bucket.span)) }
+  }
+}
+
+// A function that has a target but no records is included, so that it isn't overlooked.
+fn function_names(all: Fleet, goals: Targets) -> List<Text> {
+  claim every function, _ in all.histograms { result.has(function) }
+
+  without_records = goals.by_function.keys().filter(function => not all.histograms.has(function))
+  (all.histograms.keys() + without_records).sorted()
 }
 
 fn section_for(function: Str, merged: Histogram, goals: [Target], lists_buckets: Bool) -> Section {
   claim result.function == function and result.verdict == judge_all(merged, goals)
 
-  // Every counter that hit its limit is flagged, whatever the verdict.
-  claim every bucket in merged.added {
-    if bucket.is_saturated { result.rows.has(saturation_row(bucket.span)) }
-  } by {
-    prove if bucket.is_saturated { is_saturated_in(merged.buckets, bucket.span) }
+  claim flags_saturation(result.rows, merged.added)
+
+  prove every bucket in merged.added {
+    if bucket.is_saturated { is_saturated_in(merged.buckets, bucket.span) }
   }
 
   var rows: List<Row> = [requests_row(merged)]
@@ -71,9 +100,7 @@ fn target_rows(merged: Histogram, goals: [Target]) -> List<Row> {
 }
 
 fn saturation_rows(buckets: [Bucket]) -> List<Row> {
-  claim every bucket in buckets {
-    if bucket.is_saturated { result.has(saturation_row(bucket.span)) }
-  }
+  claim flags_saturation(result, buckets)
 
   buckets.filter(bucket => bucket.is_saturated).map(bucket => saturation_row(bucket.span))
 }
