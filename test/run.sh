@@ -1,0 +1,45 @@
+#!/bin/sh
+# Runs the built program on files from the old Go encoder.
+set -e
+
+root=$(dirname "$0")/..
+here=$PWD
+(cd "$root" && GOCACHE="$here/go-cache" go build -buildvcs=false -o "$here/histpack" ./legacy/cmd/histpack)
+
+# Runs the program, saves what it prints in the files out and err, and checks its exit code.
+expect_exit() {
+  expected=$1
+  shift
+  code=0
+  "$PROGRAM" "$@" > out 2> err || code=$?
+  [ "$code" = "$expected" ] || { echo "$*: exit code $code, not $expected: $(cat err)"; exit 1; }
+}
+
+# The example in README.md.
+./histpack < "$root/example/timings.txt" > day.lh
+expect_exit 1 --targets "$root/example/targets.txt" day.lh
+diff "$root/example/report.txt" out
+
+# A large input gives the same report backwards, and has every request in it.
+awk 'BEGIN {
+  for (i = 0; i < 100000; i++) {
+    printf "f%d %d", i % 1000, 1 + i % 3
+    for (j = 1; j <= 10; j++) printf " %dus*%d", exp(rand() * 21), j
+    print ""
+  }
+}' > timings
+./histpack < timings > forward.lh
+expect_exit 3 --buckets forward.lh
+mv out forward
+tac timings | ./histpack | expect_exit 3 --buckets
+cmp forward out
+for label in requests bucket; do
+  total=$(tr -d , < out | awk -v label=$label '$1 == label { sum += $NF } END { printf "%d", sum }')
+  [ "$total" = 5500000 ] || { echo "the $label rows add up to $total"; exit 1; }
+done
+
+# One stray byte at the end is enough to withhold the report.
+printf L >> forward.lh
+expect_exit 2 forward.lh
+grep -q 'cut short' err
+[ ! -s out ]
