@@ -77,10 +77,5 @@ pub proof fn order_does_not_matter(a: Histogram, b: Histogram) {
 
   claim a.buckets == b.buckets and a.requests == b.requests
 
-  permutation_sum(a.added, b.added, bucket => bucket.count)
-  prove every span: Span { agree_on(a.buckets, b.buckets, span) } by {
-    permutations_agree(a.added, b.added, span)
-  }
-
   contents_decide_the_list(a.buckets, b.buckets)
 }

@@ -79,9 +79,7 @@ pub fn bounds(merged: Histogram, percent: Percent) -> Span? {
 
   if merged.requests == 0 { return none }
 
-  prove every limit: Int { same_extremes(merged, percent, limit) } by {
-    merging_keeps_extremes(merged, percent, limit)
-  }
+  prove every limit: Int { same_extremes(merged, percent, limit) }
 
   Span { low: lower_bound(merged, percent), high: upper_bound(merged, percent) }
 }

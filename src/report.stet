@@ -57,10 +57,6 @@ fn section_for(function: Str, merged: Histogram, goals: [Target], lists_buckets:
 
   claim flags_saturation(result.rows, merged.added)
 
-  prove every bucket in merged.added {
-    if bucket.is_saturated { is_saturated_in(merged.buckets, bucket.span) }
-  }
-
   var rows: List<Row> = [requests_row(merged)]
   rows.append(percentile_rows(merged, goals))
   if lists_buckets { rows.append(merged.buckets.map(bucket_row)) }

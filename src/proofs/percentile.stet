@@ -11,12 +11,6 @@ proof fn splits_at(clusters: [Cluster], in_order: [Cluster], at: Int, limit: Int
     finished_by(clusters, limit) <= in_order[..at].sum(cluster => cluster.count)
   }
 
-  permutation_sum(clusters, in_order, cluster => if cluster.time <= limit {
-    cluster.count
-  } else {
-    0
-  })
-
   cut = if limit >= in_order[at].time { at + 1 } else { at }
   prove finished_by(in_order, limit)
     == finished_by(in_order[..cut], limit) + finished_by(in_order[cut..], limit)
@@ -26,20 +20,6 @@ spec fn same_extremes(merged: Histogram, percent: Percent, limit: Int) -> Bool {
   holds_at_best(merged.buckets, percent, limit) == holds_at_best(merged.added, percent, limit)
     and holds_at_worst(merged.buckets, percent, limit)
       == holds_at_worst(merged.added, percent, limit)
-}
-
-proof fn merging_keeps_extremes(merged: Histogram, percent: Percent, limit: Int) {
-  require Int.min_value() <= limit <= Int.max_value()
-
-  claim same_extremes(merged, percent, limit)
-
-  prove every bucket in merged.added {
-    if bucket.is_saturated { is_saturated_in(merged.buckets, bucket.span) }
-  }
-
-  prove every bucket in merged.buckets {
-    if bucket.is_saturated { is_saturated_in(merged.added, bucket.span) }
-  }
 }
 
 // Bounds the real numbers of fast and slow requests.
@@ -60,21 +40,6 @@ proof fn real_counts(times: [List<Int>], buckets: [Bucket], limit: Int) {
     real_counts(times[..last], buckets[..last], limit)
     prove fits(times[last], buckets[last])
     count_range(times[last], time => time <= limit)
-    prove if buckets[last].span.high <= limit {
-      times[last].count(time => time <= limit) == times[last].size
-    }
-  }
-}
-
-proof fn faster_is_still_enough(
-  fast: Int,
-  slow: Int,
-  more_fast: Int,
-  fewer_slow: Int,
-  percent: Percent,
-) {
-  claim if more_fast >= fast and fewer_slow <= slow and is_enough(fast, fast + slow, percent) {
-    is_enough(more_fast, more_fast + fewer_slow, percent)
   }
 }
 
@@ -86,10 +51,4 @@ proof fn truth_is_between(times: [List<Int>], buckets: [Bucket], percent: Percen
   claim if holds(times, percent, limit) { holds_at_best(buckets, percent, limit) }
 
   real_counts(times, buckets, limit)
-  fast = within(times, limit)
-  slow = times.sum(group => group.size) - fast
-  surely = surely_within(buckets, limit)
-  possibly = possibly_within(buckets, limit)
-  faster_is_still_enough(surely, total(buckets) - surely, fast, slow, percent)
-  faster_is_still_enough(fast, slow, possibly, total(buckets) - possibly, percent)
 }
