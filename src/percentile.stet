@@ -2,9 +2,7 @@
 // within.
 part proofs/percentile
 
-import ./bucket {
-  Bucket, Count, Micros, Span, is_saturated_in, possibly_within, surely_within, total,
-}
+import ./bucket { Bucket, Count, Micros, Span, possibly_within, surely_within, total }
 import ./histogram { Histogram }
 
 pub type SixPlaces = Decimal(6)
