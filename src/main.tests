@@ -1,6 +1,8 @@
+import random
 import server/scenarios { CommandResult, run_command, write_file }
 import ./helpers { framed }
 import ./layout { Generation }
+import ./model { TargetLine }
 import ./old_codec { OldCodec, Timing }
 
 fn with_tool(scene: fn()) { scenarios.run(main, autostart: false, scene) }
@@ -96,5 +98,89 @@ test "a verdict never contradicts the real times" (requests: Requests, limit_ms:
     write_file("goals", "f p75 {limit_ms}ms")
     code = run_command("-t goals", input).exit_code
     expect code == 3 or code == if is_met { 0 } else { 1 }
+  })
+}
+
+test "each target has its own verdict, and a miss counts wherever it's listed" with scenarios {
+  with_tool(() => {
+    write_file("goals", "f p50 2ms\nf p99 10ms\nf p90 1.5ms\n")
+    stdout = """
+      f: missed
+        requests   100
+        p50        1ms to 1.999ms
+        p90        1ms to 1.999ms
+        p99        16ms to 31.999ms
+        p99.9      16ms to 31.999ms
+        target     p50 within 2ms: met
+        target     p99 within 10ms: missed
+        target     p90 within 1.5ms: can't be judged
+
+      0 met, 1 missed, 0 can't be judged
+
+      """
+
+    expect run_command("-t goals", packed("f", 1, 1000, 95) + packed("f", 1, 20_000, 5))
+      == CommandResult { exit_code: 1, stdout }
+  })
+}
+
+test "every counter at its limit is flagged" with scenarios {
+  input = Generation.all.flat_map(generation => packed("f", generation.number, 0, 1 << 40))
+  with_tool(() => {
+    stdout = run_command("", input).stdout
+    expect stdout.lines().filter(line => line.contains("SATURATED")) == [
+      "  SATURATED  a counter for 0s to 127µs hit its limit",
+      "  SATURATED  a counter for 0s to 999µs hit its limit",
+      "  SATURATED  a counter for 0s to 5ms hit its limit",
+    ]
+  })
+}
+
+// There are few of each, so that records share buckets, and limits fall on their edges.
+const names: List<Text> = ["b", "a", "B", "a/b", "*"]
+const times = [0, 999, 1000, 1023, 1999, 5000, 5001, 250_000, 255_999, 60_000_001, 1 << 31]
+const amounts: List<u64> = [1, 2, 9, 99, 1000, 65_534, 65_535, 2_147_483_647, 1 << 40]
+const per_milles = [1, 100, 500, 750, 990, 999, 1000]
+
+fn pick<T: Copy>(edit rng: random.Rng, choices: [T]) -> T { choices[rng.below(choices.size)] }
+
+fn random_record(edit rng: random.Rng) -> List<u8> {
+  timings = List.filled_by(rng.below(4), _ => {
+    Timing { micros: pick(edit rng, times), requests: pick(edit rng, amounts) }
+  })
+
+  OldCodec.encode(pick(edit rng, names[..4]), u8(1 + rng.below(3)), timings)
+}
+
+fn random_line(edit rng: random.Rng) -> TargetLine {
+  TargetLine {
+    function: pick(edit rng, names),
+    per_mille: pick(edit rng, per_milles),
+    limit: pick(edit rng, times),
+  }
+}
+
+test "the report is a plain model's, however the records are ordered and split" (seed: u64)
+    with scenarios {
+  var rng = random.new(seed)
+  var records = List.filled_by(rng.below(13), _ => random_record(edit rng))
+  lines = List.filled_by(rng.below(8), _ => random_line(edit rng))
+  lists_buckets = rng.below(2) == 1
+
+  input = records.join([])
+  (stdout, code) = model.report(OldCodec.decode(input), lines, lists_buckets)
+  expected = CommandResult { exit_code: code, stdout }
+
+  rng.shuffle(edit records)
+  cut = rng.below(records.size + 1)
+  options = if lists_buckets { "-t goals -b" } else { "-t goals" }
+  with_tool(() => {
+    write_file("goals", lines.map(line => line.text()).join(""))
+    write_file("first", records[..cut].join([]))
+    write_file("second", records[cut..].join([]))
+    expect run_command(options, input) == expected
+
+    // Standard input is ignored once a file is named.
+    expect run_command("{options} first second", input) == expected
   })
 }
