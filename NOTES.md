@@ -20,4 +20,5 @@
 - A target's percentile is above 0 and at most 100, with up to six decimals. Its time needs a unit, and any fraction of a microsecond is dropped.
 - Saturated counters of one function that cover the same times share one SATURATED row. Saturation only changes the exit code by changing a verdict.
 - A damaged or disputed record stops the run, with its file and byte offset and no report. So does a function with more than 2⁶³ − 1 requests.
+- An option that's given twice is refused, so that a second targets file can't silently replace the first.
 - A file that's named twice is refused, even under another name. Records have no ids, so a copy of one is counted again, and a file that's cut exactly between two records looks complete.

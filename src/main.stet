@@ -94,7 +94,8 @@ fn run(options: Options) -> Verdict {
 }
 
 fn main() -> u8 {
-  options = cli.read<Options>("latency") catch e { return cli.report(e) }
+  // A second --targets would replace the first, whose targets would never be judged.
+  options = cli.read<Options>("latency", reject_repeats: true) catch e { return cli.report(e) }
   overall = run(options) catch e {
     return match e {
       Failure(failure) =>

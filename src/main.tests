@@ -80,6 +80,15 @@ test "bad input gives no report" with scenarios {
   })
 }
 
+test "a second targets file is refused, since it would hide the first one's misses" with scenarios {
+  with_tool(() => {
+    write_file("strict", "f p99 1ms\n")
+    write_file("lax", "* p99 1h\n")
+    expect run_command("-t strict --targets lax", packed("f", 1, 10_000, 1))
+      == refusal(2, "--targets was given twice (see --help)")
+  })
+}
+
 test "a disagreement with the old decoder gives no report" with scenarios {
   OldCodec.decode.answer_next([])
   with_tool(() => {
