@@ -15,6 +15,31 @@ test "the decoders accept the same bodies" (generation: Generation, counters: Li
   expect_same_acceptance(framed(generation.number, concat([[1, 'f'], counters])))
 }
 
+// Random bytes are seldom a valid body, so this stays one change away from one.
+test "the decoders agree on a valid body with any byte changed, or cut anywhere" {
+  generation = each(Generation.all).number
+  timings = [Timing { micros: 0, requests: 1 << 40 }, Timing { micros: 1 << 31, requests: 300 }]
+  packed = OldCodec.encode("f", generation, timings)
+  body = packed[5..packed.size - 4]
+  for at in 0..body.size {
+    expect_same_acceptance(framed(generation, body[..at]))
+    for byte in 0..256 {
+      expect_same_acceptance(framed(generation, concat([body[..at], [u8(byte)], body[at + 1..]])))
+    }
+  }
+}
+
+test "the decoders agree on varints that are padded or too large" {
+  for padding in 0..11 {
+    for last in 0..4 {
+      varint = concat([[0x81], List.filled(padding, u8(0x80)), [u8(last)]])
+      expect_same_acceptance(framed(2, concat([[1, 'f'], varint])))
+      expect_same_acceptance(framed(3, concat([[1, 'f'], varint, [1]])))
+      expect_same_acceptance(framed(3, concat([[1, 'f', 0], varint])))
+    }
+  }
+}
+
 test "the decoders accept the same names" {
   for byte in 0..256 { expect_same_acceptance(framed(2, [1, u8(byte)])) }
   expect decode_confirmed(framed(2, concat([[255], "n".repeat(255)]))).function.size == 255

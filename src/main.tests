@@ -1,3 +1,4 @@
+import glue
 import random
 import server/scenarios { CommandResult, run_command, write_file }
 import ./helpers { framed }
@@ -94,6 +95,24 @@ test "a disagreement with the old decoder gives no report" with scenarios {
   with_tool(() => {
     expect run_command("", framed(2, [1, 'f', 7]))
       == refusal(4, "standard input: byte 0: the old decoder reads this record of f differently")
+  })
+}
+
+test "a record that only the old decoder refuses gives no report" with scenarios {
+  OldCodec.decode.answer_next(glue.LibraryError { message: "histpack: invalid counters" })
+  with_tool(() => {
+    expect run_command("", framed(2, [1, 'f', 7])) == refusal(
+      4,
+      "standard input: byte 0: the old decoder refuses this record: histpack: invalid counters",
+    )
+  })
+}
+
+test "a file that can't be read isn't taken for an empty one" with scenarios {
+  with_tool(() => {
+    write_file("days/monday", framed(2, [1, 'f', 7]))
+    expect run_command("days/monday days") == refusal(2, "\"days\": it's a folder")
+    expect run_command("-t gone days/monday") == refusal(2, "\"gone\": no such file or folder")
   })
 }
 

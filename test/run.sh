@@ -20,6 +20,21 @@ expect_exit() {
 expect_exit 1 --targets "$root/example/targets.txt" day.lh
 diff "$root/example/report.txt" out
 
+# A report that couldn't be written isn't a success.
+echo '* p50 1h' > lax.txt
+expect_exit 0 --targets lax.txt day.lh
+code=0
+"$PROGRAM" --targets lax.txt day.lh > /dev/full 2> err || code=$?
+[ "$code" = 2 ] || { echo "a full disk gave exit code $code, not 2"; exit 1; }
+
+# A link doesn't get a file counted twice.
+ln day.lh hard.lh
+ln -s day.lh soft.lh
+for link in hard.lh soft.lh; do
+  expect_exit 2 day.lh $link
+  grep -q "$link: this file was already given" err
+done
+
 # A large input gives the same report backwards, and has every request in it.
 awk 'BEGIN {
   for (i = 0; i < 100000; i++) {
