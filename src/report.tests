@@ -1,4 +1,5 @@
 import ./helpers { counted, merged, saturated }
+import ./layout { Generation }
 import ./record { Record }
 
 test "a section has exact bounds, and flags saturation even when the target is met" {
@@ -26,4 +27,18 @@ test "functions with no records or no target are listed, by name" {
     "gone: can't be judged\n  requests   0\n  target     p100 within 1s: can't be judged\n",
     "idle: can't be judged\n  requests   0\n  target     none\n",
   ]
+}
+
+test "every bucket of every layout can be worded, and its ends read back exactly" {
+  for span in each(Generation.all).spans() {
+    ends = span_text(span).words().filter_map(word => time.parse_duration(word)?.micros())
+    expect ends == [span.low, span.high].filter(end => end != unbounded)
+  }
+}
+
+test "the finest percentile and the longest limit are worded in full" {
+  target = targets.parse("* p99.999999 {1 << 60}us").fallback[0]
+  expect Row.target(target, :met).text()
+    == "  target     p99.999999 within 320255973h30m6.846976s: met\n"
+  expect targets.parse("* p99 {(1 << 60) + 1}us") fails _
 }

@@ -1,0 +1,47 @@
+// Puts a report into words.
+part of report
+
+pub fn Section.text(self) -> Text {
+  var text = "{@function}: {@verdict.label}\n"
+  for row in @rows { text.add(row.text()) }
+  text
+}
+
+fn Row.text(self) -> Text {
+  match self {
+    :requests(count, is_saturated) => "  requests   {count_text(count, is_saturated)}\n"
+    :percentile(percent, span) => "  {percentile.label(percent).pad_end(10)} {span_text(span)}\n"
+    :bucket(bucket) =>
+      "  bucket     {span_text(bucket.span)}: {count_text(bucket.count, bucket.is_saturated)}\n"
+    :target(target, outcome) => "  target     {target_text(target)}: {outcome.label}\n"
+    :no_target => "  target     none\n"
+    :saturated(span) => "  SATURATED  a counter for {span_text(span)} hit its limit\n"
+  }
+}
+
+fn target_text(target: Target) -> Text {
+  "{percentile.label(target.percent)} within {time_text(target.limit)}"
+}
+
+fn count_text(count: Int, is_saturated: Bool) -> Text {
+  if is_saturated { "at least {count.with_commas()}" } else { count.with_commas() }
+}
+
+fn span_text(span: Span) -> Text {
+  if span.high == unbounded { return "{time_text(span.low)} or more" }
+  "{time_text(span.low)} to {time_text(span.high)}"
+}
+
+// This is exact, since a rounded bound could leave out the true time.
+fn time_text(micros: Micros) -> Text {
+  duration = Duration.checked_from_micros(micros) else panic("edges and limits fit in a Duration")
+  time.format_duration(duration)
+}
+
+pub fn summary(all: [Section]) -> Text {
+  tallies = Verdict.all.map(outcome => {
+    "{all.count(section => section.verdict == outcome).with_commas()} {outcome.label}"
+  })
+
+  tallies.join(", ") + "\n"
+}
