@@ -9,7 +9,7 @@ pub type Fleet { pub readonly histograms: Map<Text, Histogram> }
 
 pub fn Fleet.new() -> Fleet { Fleet { histograms: Map() } }
 
-spec fn Fleet.added_for(self, function: Str) -> [Bucket] {
+pub spec fn Fleet.added_for(self, function: Str) -> [Bucket] {
   merged = @histograms.get(function) else return []
   merged.added
 }

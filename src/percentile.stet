@@ -52,27 +52,29 @@ pub spec fn holds_at_best(buckets: [Bucket], percent: Percent, limit: Int) -> Bo
       and any bucket in buckets { bucket.is_saturated and bucket.span.low <= limit })
 }
 
+// The true percentile is inside `span`, wherever the requests fell.
+pub spec fn encloses(span: Span, buckets: [Bucket], percent: Percent) -> Bool {
+  every times: List<List<Int>>, limit: Int {
+    if could_have_happened(times, buckets) {
+      if holds(times, percent, limit) { limit >= span.low } else { limit < span.high }
+    }
+  }
+}
+
+// `span` runs from the best case to the worst, and is no wider.
+pub spec fn is_best_to_worst(span: Span, buckets: [Bucket], percent: Percent) -> Bool {
+  every limit: Int {
+    (limit >= span.low) == holds_at_best(buckets, percent, limit)
+      and (limit >= span.high) == holds_at_worst(buckets, percent, limit)
+  }
+}
+
 // Returns the times that the percentile could be, or none if there are no requests.
 pub fn bounds(merged: Histogram, percent: Percent) -> Span? {
   claim (result is none) == (merged.requests == 0)
-
-  // The true percentile is never outside the bounds.
-  claim if result is some(span) {
-    every times: List<List<Int>>, limit: Int {
-      if could_have_happened(times, merged.added) {
-        if holds(times, percent, limit) { limit >= span.low } else { limit < span.high }
-      }
-    }
-  } by {
-    truth_is_between(times, merged.added, percent, limit)
-  }
-
-  // The bounds are no wider than the best and worst cases.
-  claim if result is some(span) {
-    every limit: Int {
-      (limit >= span.low) == holds_at_best(merged.added, percent, limit)
-        and (limit >= span.high) == holds_at_worst(merged.added, percent, limit)
-    }
+  claim if result is some(span) { is_best_to_worst(span, merged.added, percent) }
+  claim if result is some(span) { encloses(span, merged.added, percent) } by {
+    if result is some(span) { extremes_enclose_the_truth(span, merged.added, percent) }
   }
 
   if merged.requests == 0 { return none }

@@ -2,12 +2,12 @@
 part wording
 
 import time
-import ./bucket { Bucket, Micros, Span, is_saturated_in, unbounded }
+import ./bucket { Bucket, Micros, Span, count_in, is_saturated_in, total, unbounded }
 import ./fleet { Fleet }
 import ./histogram { Histogram }
-import ./percentile { Percent }
+import ./percentile { Percent, encloses, is_best_to_worst }
 import ./targets { Targets }
-import ./verdict { Target, Verdict, judge, judge_all }
+import ./verdict { Target, Verdict, judge, judge_all, verdict_on, verdict_on_all }
 
 const usual_percents: List<Percent> = [50, 90, 99, 99.9]
 
@@ -22,23 +22,83 @@ pub type Row =
 
 pub data Section { function: Text, verdict: Verdict, rows: List<Row> }
 
-pub fn sections(all: Fleet, goals: Targets, lists_buckets: Bool) -> List<Section> {
-  // Every function with records is reported, with each of its counters that hit the limit.
-  claim every function, merged in all.histograms {
-    any section in result {
-      section.function == function and flags_saturation(section.rows, merged.added)
-    }
+// `buckets` are a function's counters as they were decoded, before any merging.
+spec fn Row.is_true_of(self, buckets: [Bucket], goals: [Target]) -> Bool {
+  match self {
+    :requests(count, is_saturated) => count == total(buckets)
+      and is_saturated == any bucket in buckets { bucket.is_saturated }
+    :percentile(percent, span) =>
+      encloses(span, buckets, percent) and is_best_to_worst(span, buckets, percent)
+    :bucket(bucket) => bucket.count == count_in(buckets, bucket.span)
+      and bucket.is_saturated == is_saturated_in(buckets, bucket.span)
+    :target(target, outcome) => goals.has(target) and outcome == verdict_on(buckets, target)
+    :no_target => goals.is_empty()
+    :saturated(span) => is_saturated_in(buckets, span)
   }
+}
+
+spec fn are_true(rows: [Row], buckets: [Bucket], goals: [Target]) -> Bool {
+  every row in rows { row.is_true_of(buckets, goals) }
+}
+
+spec fn shows_percentile(rows: [Row], percent: Percent) -> Bool {
+  any row in rows { row is :percentile(shown, _) and shown == percent }
+}
+
+spec fn shows_percentiles(rows: [Row], goals: [Target]) -> Bool {
+  (every percent in usual_percents { shows_percentile(rows, percent) })
+    and every target in goals { shows_percentile(rows, target.percent) }
+}
+
+spec fn shows_targets(rows: [Row], buckets: [Bucket], goals: [Target]) -> Bool {
+  every target in goals { rows.has(:target(target, verdict_on(buckets, target))) }
+}
+
+spec fn flags_saturation(rows: [Row], buckets: [Bucket]) -> Bool {
+  every bucket in buckets {
+    if bucket.is_saturated { rows.has(:saturated(bucket.span)) }
+  }
+}
+
+// All that the section says of a function is true, and it leaves out no percentile, target or
+// saturated counter.
+pub spec fn Section.describes(self, buckets: [Bucket], goals: [Target]) -> Bool {
+  @verdict == verdict_on_all(buckets, goals)
+    and @verdict.is_true_of(buckets, goals)
+    and are_true(@rows, buckets, goals)
+    and @rows.first() is some(:requests(_, _))
+    and (total(buckets) == 0 or shows_percentiles(@rows, goals))
+    and shows_targets(@rows, buckets, goals)
+    and flags_saturation(@rows, buckets)
+}
+
+// A function that has a target but no records is included, so that it isn't overlooked.
+pub spec fn is_reported(function: Str, all: Fleet, goals: Targets) -> Bool {
+  all.histograms.has(function) or goals.by_function.has(function)
+}
+
+spec fn names_each_once(functions: [Text], all: Fleet, goals: Targets) -> Bool {
+  functions.strictly_sorted((a, b) => a < b)
+    and every function: Text { functions.has(function) == is_reported(function, all, goals) }
+}
+
+// Each function has one section, about its own requests and all of its targets.
+pub spec fn is_report_of(made: [Section], all: Fleet, goals: Targets) -> Bool {
+  names_each_once(made.map(section => section.function), all, goals) and every section in made {
+    section.describes(all.added_for(section.function), goals.for_function(section.function))
+  }
+}
+
+pub fn sections(all: Fleet, goals: Targets, lists_buckets: Bool) -> List<Section> {
+  claim is_report_of(result, all, goals)
 
   no_requests = Histogram.new()
   functions = function_names(all, goals)
   var made = List<Section>()
   for at, function in functions {
-    invariant made.size == at and every i in 0..at {
-      made[i].function == functions[i]
-        and if all.histograms.get(functions[i]) is some(held) {
-          flags_saturation(made[i].rows, held.added)
-        }
+    invariant made.map(section => section.function) == functions[..at]
+    invariant every section in made {
+      section.describes(all.added_for(section.function), goals.for_function(section.function))
     }
 
     merged = all.histograms.get(function) else no_requests
@@ -48,54 +108,75 @@ pub fn sections(all: Fleet, goals: Targets, lists_buckets: Bool) -> List<Section
   made
 }
 
-spec fn flags_saturation(rows: [Row], buckets: [Bucket]) -> Bool {
-  every bucket in buckets {
-    if bucket.is_saturated { rows.has(:saturated(bucket.span)) }
-  }
-}
-
-// A function that has a target but no records is included, so that it isn't overlooked.
 fn function_names(all: Fleet, goals: Targets) -> List<Text> {
-  claim every function, _ in all.histograms { result.has(function) }
+  claim names_each_once(result, all, goals)
 
   without_records = goals.by_function.keys().filter(function => not all.histograms.has(function))
-  (all.histograms.keys() + without_records).sorted()
+  names = all.histograms.keys() + without_records
+  prove every i in 0..names.size {
+    every j in 0..i { names[i] != names[j] }
+  }
+
+  in_order = names.sorted()
+  prove every i in 0..in_order.size {
+    every j in 0..i { in_order[i] != in_order[j] }
+  }
+
+  prove every i in 0..in_order.size {
+    every j in 0..i { in_order[j] < in_order[i] }
+  }
+
+  in_order
 }
 
 fn section_for(function: Str, merged: Histogram, goals: [Target], lists_buckets: Bool) -> Section {
-  claim result.function == function and result.verdict == judge_all(merged, goals)
-
-  claim flags_saturation(result.rows, merged.added)
+  claim result.function == function and result.describes(merged.added, goals)
 
   var rows: List<Row> = [requests_row(merged)]
   rows.append(percentile_rows(merged, goals))
-  if lists_buckets {
-    rows.append(merged.buckets.map(bucket => Row.bucket(bucket)))
-  }
-
+  if lists_buckets { rows.append(bucket_rows(merged)) }
   rows.append(target_rows(merged, goals))
-  rows.append(saturation_rows(merged.buckets))
+  rows.append(saturation_rows(merged))
   Section { function, verdict: judge_all(merged, goals), rows }
 }
 
 fn requests_row(merged: Histogram) -> Row {
+  claim every goals: List<Target> { result.is_true_of(merged.added, goals) }
+
   is_saturated = merged.buckets.any(bucket => bucket.is_saturated)
   :requests(merged.requests, is_saturated)
 }
 
 fn percentile_rows(merged: Histogram, goals: [Target]) -> List<Row> {
+  claim are_true(result, merged.added, goals)
+  claim merged.requests == 0 or shows_percentiles(result, goals)
+
   var percents = (usual_percents + goals.map(target => target.percent)).sorted()
   percents.dedup()
-  percents.filter_map(percent => Row.percentile(percent, try percentile.bounds(merged, percent)))
+  rows =
+    percents.filter_map(percent => Row.percentile(percent, try percentile.bounds(merged, percent)))
+  prove every percent in usual_percents { percents.has(percent) }
+  prove every target in goals { percents.has(target.percent) }
+  prove merged.requests == 0 or every percent in percents { shows_percentile(rows, percent) }
+  rows
+}
+
+fn bucket_rows(merged: Histogram) -> List<Row> {
+  claim every goals: List<Target> { are_true(result, merged.added, goals) }
+
+  merged.buckets.map(bucket => Row.bucket(bucket))
 }
 
 fn target_rows(merged: Histogram, goals: [Target]) -> List<Row> {
+  claim are_true(result, merged.added, goals) and shows_targets(result, merged.added, goals)
+
   if goals.is_empty() { return [:no_target] }
   goals.map(target => Row.target(target, judge(merged, target)))
 }
 
-fn saturation_rows(buckets: [Bucket]) -> List<Row> {
-  claim flags_saturation(result, buckets)
+fn saturation_rows(merged: Histogram) -> List<Row> {
+  claim every goals: List<Target> { are_true(result, merged.added, goals) }
+  claim flags_saturation(result, merged.added)
 
-  buckets.filter(bucket => bucket.is_saturated).map(bucket => Row.saturated(bucket.span))
+  merged.buckets.filter(bucket => bucket.is_saturated).map(bucket => Row.saturated(bucket.span))
 }

@@ -52,3 +52,17 @@ proof fn truth_is_between(times: [List<Int>], buckets: [Bucket], percent: Percen
 
   real_counts(times, buckets, limit)
 }
+
+proof fn extremes_enclose_the_truth(span: Span, buckets: [Bucket], percent: Percent) {
+  require is_best_to_worst(span, buckets, percent)
+
+  claim encloses(span, buckets, percent)
+
+  prove every times: List<List<Int>>, limit: Int {
+    if could_have_happened(times, buckets) {
+      if holds(times, percent, limit) { limit >= span.low } else { limit < span.high }
+    }
+  } by {
+    truth_is_between(times, buckets, percent, limit)
+  }
+}
