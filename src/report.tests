@@ -42,3 +42,5 @@ test "the finest percentile and the longest limit are worded in full" {
     == "  target     p99.999999 within 320255973h30m6.846976s: met\n"
   expect targets.parse("* p99 {(1 << 60) + 1}us") fails _
 }
+
+expect time_text(unbounded - 1) == "9223372036854775806µs"

@@ -1,13 +1,22 @@
 // Puts a report into words.
 part of report
 
+// A heading, and then a line for each row.
+pub spec fn Section.written(self) -> [u8] {
+  "{@function}: {@verdict.label}\n".bytes + @rows.flat_map(row => row.text().bytes)
+}
+
 pub fn Section.text(self) -> Text {
+  claim result.bytes == @written()
+
   var text = "{@function}: {@verdict.label}\n"
   for row in @rows { text.add(row.text()) }
   text
 }
 
 fn Row.text(self) -> Text {
+  claim never panics
+
   match self {
     :requests(count, is_saturated) => "  requests   {count_text(count, is_saturated)}\n"
     :percentile(percent, span) => "  {percentile.label(percent).pad_end(10)} {span_text(span)}\n"
@@ -32,9 +41,10 @@ fn span_text(span: Span) -> Text {
   "{time_text(span.low)} to {time_text(span.high)}"
 }
 
-// This is exact, since a rounded bound could leave out the true time.
+// This is exact, since a rounded bound could leave out the true time. A time that's too long for a
+// Duration is left in microseconds, so that every row can be worded.
 fn time_text(micros: Micros) -> Text {
-  duration = Duration.checked_from_micros(micros) else panic("edges and limits fit in a Duration")
+  duration = Duration.checked_from_micros(micros) else return "{micros}µs"
   time.format_duration(duration)
 }
 
