@@ -1,20 +1,46 @@
 // The merged requests of every function.
 import io
-import ./bucket { Bucket }
+import ./bucket { Bucket, total }
 import ./cross_check { Disagreement }
 import ./histogram { Histogram, TooManyRequests }
 import ./record { Damage, Record }
 
-pub type Fleet { pub readonly histograms: Map<Text, Histogram> }
+pub type Fleet {
+  pub readonly histograms: Map<Text, Histogram>,
+  pub readonly records: ProofOnly<List<Record>>,  // The records as they came, before merging.
+}
+  // A function's histogram is made of its own records, each of them once.
+  claim every function: Text {
+    if @histograms.get(function) is some(merged) {
+      merged.added == buckets_of(@records, function) and has_function(@records, function)
+    } else {
+      buckets_of(@records, function).is_empty() and not has_function(@records, function)
+    }
+  }
 
-pub fn Fleet.new() -> Fleet { Fleet { histograms: Map() } }
+pub spec fn buckets_of(records: [Record], function: Str) -> [Bucket] {
+  records.flat_map(one => if one.function == function { one.buckets } else { [] })
+}
 
-pub spec fn Fleet.added_for(self, function: Str) -> [Bucket] {
+pub spec fn has_function(records: [Record], function: Str) -> Bool {
+  any one in records { one.function == function }
+}
+
+pub fn Fleet.new() -> Fleet {
+  claim result.records.is_empty()
+
+  Fleet { histograms: Map(), records: proof_only([]) }
+}
+
+spec fn Fleet.added_for(self, function: Str) -> [Bucket] {
   merged = @histograms.get(function) else return []
   merged.added
 }
 
 pub fn Fleet.add(edit self, decoded: Record) {
+  claim fails == (total((old self).added_for(decoded.function) + decoded.buckets) > Int.max_value())
+  claim @records == if succeeds { old @records + [decoded] } else { old @records }
+
   // All of a record's buckets go to its own function, and to no other.
   claim if succeeds {
     @added_for(decoded.function) == (old self).added_for(decoded.function) + decoded.buckets
@@ -24,7 +50,16 @@ pub fn Fleet.add(edit self, decoded: Record) {
     other == decoded.function or @added_for(other) == (old self).added_for(other)
   }
 
-  @histograms.get_or_insert(decoded.function, Histogram.new()).add_all(decoded.buckets)
+  if edit @histograms.get(decoded.function) is some(merged) {
+    merged.add_all(decoded.buckets)
+  } else {
+    // It's stored last, so that a record that's refused leaves no trace.
+    var first = Histogram.new()
+    first.add_all(decoded.buckets)
+    @histograms[decoded.function] = first
+  }
+
+  @records = proof_only(@records + [decoded])
 }
 
 pub type Problem = damaged(Damage) | disputed(Disagreement) | too_many_requests

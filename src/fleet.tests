@@ -30,3 +30,16 @@ test "a file that ends inside a record is refused, with that record's offset" {
     problem: :damaged(:truncated),
   }
 }
+
+test "a record with too many requests is refused whole" {
+  var all = Fleet.new()
+  all.add(Record { function: "a", buckets: [counted(0, 1, Int.max_value() - 1)] })
+
+  too_many: List<Bucket> = [counted(2, 3, 1), counted(4, 5, Int.max_value())]
+  expect all.add(Record { function: "b", buckets: too_many }) fails TooManyRequests {}
+
+  Fs.files["day.lh"] = framed(2, [1, 'a']) + framed(2, [1, 'a', 1, 1])
+  expect all.read(io.reader("day.lh")) fails BadRecord { offset: 11, problem: :too_many_requests }
+  expect all.histograms.keys() == ["a"]
+  expect all.histograms["a"].buckets == [counted(0, 1, Int.max_value() - 1)]
+}

@@ -67,9 +67,23 @@ fn combined(a: Bucket, b: Bucket) -> Bucket {
 
 pub fn Histogram.add_all(edit self, buckets: [Bucket]) {
   claim fails == (old @requests + total(buckets) > Int.max_value())
-  claim if succeeds { @added == old @added + buckets }
+  claim @added == if succeeds { old @added + buckets } else { old @added }
 
-  for bucket in buckets { @add(bucket) }
+  // The total is checked first, so that either all of the buckets are added or none is.
+  var requests = @requests
+  for at, bucket in buckets {
+    invariant requests == @requests + total(buckets[..at])
+
+    prove total(buckets) == total(buckets[..at + 1]) + total(buckets[at + 1..])
+    requests = requests.checked_add(bucket.count) else fail TooManyRequests {}
+  }
+
+  for at, bucket in buckets {
+    invariant @added == old @added + buckets[..at]
+    invariant @requests + total(buckets[at..]) == requests
+
+    @add(bucket)
+  }
 }
 
 pub proof fn order_does_not_matter(a: Histogram, b: Histogram) {

@@ -3,9 +3,10 @@ part wording
 
 import time
 import ./bucket { Bucket, Micros, Span, count_in, is_saturated_in, total, unbounded }
-import ./fleet { Fleet }
+import ./fleet { Fleet, buckets_of, has_function }
 import ./histogram { Histogram }
 import ./percentile { Percent, encloses, is_best_to_worst }
+import ./record { Record }
 import ./targets { Targets }
 import ./verdict { Target, Verdict, judge, judge_all, verdict_on, verdict_on_all }
 
@@ -73,24 +74,25 @@ pub spec fn Section.describes(self, buckets: [Bucket], goals: [Target]) -> Bool 
 }
 
 // A function that has a target but no records is included, so that it isn't overlooked.
-pub spec fn is_reported(function: Str, all: Fleet, goals: Targets) -> Bool {
-  all.histograms.has(function) or goals.by_function.has(function)
+pub spec fn is_reported(function: Str, records: [Record], goals: Targets) -> Bool {
+  has_function(records, function) or goals.by_function.has(function)
 }
 
-spec fn names_each_once(functions: [Text], all: Fleet, goals: Targets) -> Bool {
-  functions.strictly_sorted((a, b) => a < b)
-    and every function: Text { functions.has(function) == is_reported(function, all, goals) }
+spec fn names_each_once(functions: [Text], records: [Record], goals: Targets) -> Bool {
+  functions.strictly_sorted((a, b) => a < b) and every function: Text {
+    functions.has(function) == is_reported(function, records, goals)
+  }
 }
 
 // Each function has one section, about its own requests and all of its targets.
-pub spec fn is_report_of(made: [Section], all: Fleet, goals: Targets) -> Bool {
-  names_each_once(made.map(section => section.function), all, goals) and every section in made {
-    section.describes(all.added_for(section.function), goals.for_function(section.function))
+pub spec fn is_report_of(made: [Section], records: [Record], goals: Targets) -> Bool {
+  names_each_once(made.map(section => section.function), records, goals) and every section in made {
+    section.describes(buckets_of(records, section.function), goals.for_function(section.function))
   }
 }
 
 pub fn sections(all: Fleet, goals: Targets, lists_buckets: Bool) -> List<Section> {
-  claim is_report_of(result, all, goals)
+  claim is_report_of(result, all.records, goals)
 
   no_requests = Histogram.new()
   functions = function_names(all, goals)
@@ -98,7 +100,10 @@ pub fn sections(all: Fleet, goals: Targets, lists_buckets: Bool) -> List<Section
   for at, function in functions {
     invariant made.map(section => section.function) == functions[..at]
     invariant every section in made {
-      section.describes(all.added_for(section.function), goals.for_function(section.function))
+      section.describes(
+        buckets_of(all.records, section.function),
+        goals.for_function(section.function),
+      )
     }
 
     merged = all.histograms.get(function) else no_requests
@@ -109,7 +114,7 @@ pub fn sections(all: Fleet, goals: Targets, lists_buckets: Bool) -> List<Section
 }
 
 fn function_names(all: Fleet, goals: Targets) -> List<Text> {
-  claim names_each_once(result, all, goals)
+  claim names_each_once(result, all.records, goals)
 
   without_records = goals.by_function.keys().filter(function => not all.histograms.has(function))
   names = all.histograms.keys() + without_records
