@@ -1,4 +1,6 @@
 // The merged requests of every function.
+part proofs/fleet
+
 import io
 import ./bucket { Bucket, total }
 import ./cross_check { Disagreement }
@@ -60,6 +62,22 @@ pub fn Fleet.add(edit self, decoded: Record) {
   }
 
   @records = proof_only(@records + [decoded])
+}
+
+pub proof fn order_does_not_matter(a: Fleet, b: Fleet, function: Text) {
+  require is_permutation(a.records, b.records)
+
+  claim a.histograms.has(function) == b.histograms.has(function)
+  claim if a.histograms.get(function) is some(ours) and b.histograms.get(function) is some(theirs) {
+    is_permutation(ours.added, theirs.added)
+      and ours.buckets == theirs.buckets
+      and ours.requests == theirs.requests
+  }
+
+  buckets_are_only_reordered(a.records, b.records, function)
+  if a.histograms.get(function) is some(ours) and b.histograms.get(function) is some(theirs) {
+    histogram.order_does_not_matter(ours, theirs)
+  }
 }
 
 pub type Problem = damaged(Damage) | disputed(Disagreement) | too_many_requests

@@ -1,5 +1,5 @@
 // Decides what to say about each function.
-part wording
+part wording, proofs/report
 
 import time
 import ./bucket { Bucket, Micros, Span, count_in, is_saturated_in, total, unbounded }
@@ -93,24 +93,29 @@ pub spec fn is_report_of(made: [Section], records: [Record], goals: Targets) -> 
 
 pub fn sections(all: Fleet, goals: Targets, lists_buckets: Bool) -> List<Section> {
   claim is_report_of(result, all.records, goals)
-
-  no_requests = Histogram.new()
-  functions = function_names(all, goals)
-  var made = List<Section>()
-  for at, function in functions {
-    invariant made.map(section => section.function) == functions[..at]
-    invariant every section in made {
-      section.describes(
-        buckets_of(all.records, section.function),
-        goals.for_function(section.function),
-      )
-    }
-
-    merged = all.histograms.get(function) else no_requests
-    made.push(section_for(function, merged, goals.for_function(function), lists_buckets))
+  claim every section in result {
+    section == section_in(all, section.function, goals, lists_buckets)
   }
 
+  functions = function_names(all, goals)
+  made = functions.map(function => section_in(all, function, goals, lists_buckets))
+  prove made.map(section => section.function) == functions
   made
+}
+
+pub proof fn order_does_not_matter(a: Fleet, b: Fleet, goals: Targets, lists_buckets: Bool) {
+  require is_permutation(a.records, b.records)
+
+  claim sections(a, goals, lists_buckets) == sections(b, goals, lists_buckets)
+
+  ours = sections(a, goals, lists_buckets)
+  theirs = sections(b, goals, lists_buckets)
+  same_names(a, b, ours.map(one => one.function), theirs.map(one => one.function), goals)
+  prove ours.size == theirs.size
+  prove every at in 0..ours.size { ours[at] == theirs[at] } by {
+    prove ours[at].function == theirs[at].function
+    same_section_in(a, b, ours[at].function, goals, lists_buckets)
+  }
 }
 
 fn function_names(all: Fleet, goals: Targets) -> List<Text> {
@@ -132,6 +137,12 @@ fn function_names(all: Fleet, goals: Targets) -> List<Text> {
   }
 
   in_order
+}
+
+fn section_in(all: Fleet, function: Str, goals: Targets, lists_buckets: Bool) -> Section {
+  no_requests = Histogram.new()
+  merged = all.histograms.get(function) else no_requests
+  section_for(function, merged, goals.for_function(function), lists_buckets)
 }
 
 fn section_for(function: Str, merged: Histogram, goals: [Target], lists_buckets: Bool) -> Section {
