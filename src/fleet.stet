@@ -2,10 +2,11 @@
 part proofs/fleet
 
 import io
+import system
 import ./bucket { Bucket, total }
 import ./cross_check { Disagreement }
 import ./histogram { Histogram, TooManyRequests }
-import ./record { Damage, Record }
+import ./record { Damage, Record, packs }
 
 pub type Fleet {
   pub readonly histograms: Map<Text, Histogram>,
@@ -85,7 +86,28 @@ pub data BadRecord { offset: Int, problem: Problem }
 
 // Only one record is held at a time, so the input can be any size.
 pub fn Fleet.read(edit self, take input: io.Reader) {
+  proved require input.position() == 0 and input.end == system.no_limit
+
+  // Each record of the input is merged once, and no byte is left over.
+  claim never uses files except [files.read]
+  claim (old @records).is_prefix_of(@records)
+  claim every contents: List<u8> {
+    if succeeds and io.holds((old input).name, contents) {
+      packs(contents, @records[(old @records).size..])
+    }
+  }
+
   while input.fill(record.header_size) > 0 {
+    invariant input.name == (old input).name and input.end == system.no_limit
+    invariant (old @records).is_prefix_of(@records)
+    invariant every contents: List<u8> {
+      if io.holds(input.name, contents) {
+        input.position() <= contents.size
+          and packs(contents[..input.position()], @records[(old @records).size..])
+      }
+    }
+
+    spec earlier = @records[(old @records).size..]
     offset = input.position()
     @read_record(edit input) catch e {
       match e {
@@ -95,10 +117,39 @@ pub fn Fleet.read(edit self, take input: io.Reader) {
         io.Error(unreadable) => fail unreadable
       }
     }
+
+    spec latest = @records[@records.size - 1..]
+    prove @records[(old @records).size..] == earlier + latest
+    prove every contents: List<u8> {
+      if io.holds(input.name, contents) {
+        input.position() <= contents.size and packs(contents[..input.position()], earlier + latest)
+      }
+    } by {
+      prove input.position() <= contents.size
+      record.files_can_be_joined(
+        contents[..offset],
+        earlier,
+        contents[offset..input.position()],
+        latest,
+      )
+      prove contents[..offset] + contents[offset..input.position()] == contents[..input.position()]
+    }
   }
 }
 
 fn Fleet.read_record(edit self, edit input: io.Reader) {
+  proved require input.end == system.no_limit
+
+  claim input.name == (old input).name and input.end == (old input).end
+  claim (old @records).is_prefix_of(@records)
+  claim if succeeds { @records.size == (old @records).size + 1 }
+  claim every contents: List<u8> {
+    if succeeds and io.holds(input.name, contents) {
+      (old input).position() <= input.position() <= contents.size
+        and packs(contents[(old input).position()..input.position()], @records[@records.size - 1..])
+    }
+  }
+
   size = record.packed_size(input.buffered())
   if input.fill(size) < size { fail Damage.truncated }
   @add(cross_check.decode_confirmed(input.buffered()[..size]))

@@ -6,6 +6,7 @@ import io
 import system
 import ./cross_check
 import ./fleet { BadRecord, Fleet }
+import ./record { Record, packs }
 import ./report
 import ./targets { Targets }
 import ./verdict { Verdict }
@@ -44,11 +45,58 @@ fn read_targets(file: cli.File?) -> Targets {
   }
 }
 
+spec fn hold(files: [cli.File], contents: [List<u8>]) -> Bool {
+  files.size == contents.size
+    and every at, file in files { io.holds(file.path().display(), contents[at]) }
+}
+
+// `records` has each record of each file once, unless a file was changed while it was read.
+spec fn are_read_from(records: [Record], files: [cli.File]) -> Bool {
+  every contents: List<List<u8>> {
+    if hold(files, contents) { packs(contents.flat_map(bytes => bytes), records) }
+  }
+}
+
+spec fn are_read_from_stdin(records: [Record]) -> Bool {
+  any io.stdin() returned input {
+    every contents: List<u8> {
+      if io.holds(input.name, contents) { packs(contents, records) }
+    }
+  }
+}
+
 fn read_fleet(files: [cli.File]) -> Fleet {
+  claim never uses files except [files.read]
+  claim if succeeds and files.is_empty() { are_read_from_stdin(result.records) }
+  claim if succeeds and not files.is_empty() { are_read_from(result.records, files) }
+
   refuse_repeats(files)
   var all = Fleet.new()
-  if files.is_empty() { read_records(edit all, io.stdin()) }
-  for file in files { read_records(edit all, io.reader(file.path())) }
+  if files.is_empty() {
+    read_records(edit all, io.stdin())
+    return all
+  }
+
+  for at, file in files {
+    invariant are_read_from(all.records, files[..at])
+
+    spec earlier = all.records
+    read_records(edit all, io.reader(file.path()))
+    prove every contents: List<List<u8>> {
+      if hold(files[..at + 1], contents) { packs(contents.flat_map(bytes => bytes), all.records) }
+    } by {
+      prove hold(files[..at], contents[..at])
+      prove io.holds(file.path().display(), contents[at])
+      record.files_can_be_joined(
+        contents[..at].flat_map(bytes => bytes),
+        earlier,
+        contents[at],
+        all.records[earlier.size..],
+      )
+      prove earlier + all.records[earlier.size..] == all.records
+    }
+  }
+
   all
 }
 
@@ -65,6 +113,15 @@ fn refuse_repeats(files: [cli.File]) {
 }
 
 fn read_records(edit all: Fleet, take input: io.Reader) {
+  proved require input.position() == 0 and input.end == system.no_limit
+
+  claim (old all).records.is_prefix_of(all.records)
+  claim every contents: List<u8> {
+    if succeeds and io.holds((old input).name, contents) {
+      packs(contents, all.records[(old all).records.size..])
+    }
+  }
+
   source = copy input.name
   all.read(input) catch BadRecord(bad) { fail explain(bad, source) }
 }

@@ -65,6 +65,32 @@ pub fn decode(packed: [u8]) -> Record {
   Record { function, buckets }
 }
 
+// `contents` is exactly these records, one after another. The sizes are written out as FORMAT.md
+// gives them, so that a slip in `packed_size` can't get into this too.
+pub spec fn packs(contents: [u8], records: [Record]) -> Bool {
+  if records.is_empty() { return contents.is_empty() }
+  if contents.size < 5 { return false }
+
+  size = 5 + 256 * Int(contents[3]) + Int(contents[4]) + 4
+  size <= contents.size
+    and (decode(contents[..size]) returns decoded and decoded == records[0])
+    and packs(contents[size..], records[1..])
+}
+
+pub proof fn files_can_be_joined(a: [u8], in_a: [Record], b: [u8], in_b: [Record]) {
+  require packs(a, in_a), packs(b, in_b)
+
+  claim packs(a + b, in_a + in_b)
+
+  if not in_a.is_empty() {
+    size = 5 + 256 * Int(a[3]) + Int(a[4]) + 4
+    files_can_be_joined(a[size..], in_a[1..], b, in_b)
+    prove (a + b)[..size] == a[..size]
+    prove (a + b)[size..] == a[size..] + b
+    prove (in_a + in_b)[1..] == in_a[1..] + in_b
+  }
+}
+
 fn read_name(edit body: Cursor) -> FunctionName {
   size = body.u8()
   name = body.bytes(size).utf8() else fail Damage.invalid_name
