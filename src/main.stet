@@ -7,7 +7,7 @@ import system
 import ./cross_check
 import ./fleet { BadRecord, Fleet }
 import ./record { Record, packs }
-import ./report
+import ./report { Section, is_report_of }
 import ./targets { Targets }
 import ./verdict { Verdict }
 
@@ -33,12 +33,31 @@ table exit_code(overall: Verdict) -> u8 {
   :unknown => 3
 }
 
+// README.md's table of exit codes, for a run that printed its report.
+spec fn is_exit_code_for(code: u8, records: [Record], goals: Targets) -> Bool {
+  code is 0 | 1 | 3
+    and (code == 0) == report.all_met(records, goals)
+    and (code == 1) == report.any_missed(records, goals)
+}
+
 const exit_trouble: u8 = 2
 const exit_decoders_disagree: u8 = 4
 
-type Failure { message: Text, code: u8 = exit_trouble }
+// A failure can't be given a verdict's exit code.
+type FailureCode = u8 where it == exit_trouble or it == exit_decoders_disagree
+type Failure { message: Text, code: FailureCode = exit_trouble }
 
 fn read_targets(file: cli.File?) -> Targets {
+  claim if succeeds {
+    if file is some(given) {
+      any io.read_text(path, _) returned text {
+        path == given.path() and identical(result, targets.parse(text))
+      }
+    } else {
+      result.by_function.is_empty() and result.fallback.is_empty()
+    }
+  }
+
   named = file else return Targets {}
   targets.parse(io.read_text(named.path())) catch targets.InvalidLine(line) {
     fail Failure { message: "{named}: line {line.number}: {line.mistake.message}" }
@@ -139,18 +158,45 @@ fn explain(bad: BadRecord, source: Str) -> Failure {
   Failure { message: "{source}: byte {bad.offset}: {reason}", code }
 }
 
-fn run(options: Options) -> Verdict {
-  goals = read_targets(options.targets)
-  sections = report.sections(read_fleet(options.files), goals, options.buckets)
+fn print_report(sections: [Section]) {
+  claim if succeeds { io.printed() == report.written(sections) }
+
   io.with_stdout(add => {
     for section in sections { add("{section.text()}\n") }
     add(report.summary(sections))
   })
+}
 
-  verdict.overall(sections.map(section => section.verdict))
+fn run(options: Options) -> Verdict {
+  goals = read_targets(options.targets)
+  sections = report.sections(read_fleet(options.files), goals, options.buckets)
+  print_report(sections)
+  report.overall(sections)
 }
 
 fn main() -> u8 {
+  // What's printed is a true report on the files that the command line names.
+  claim before print_report(sections) {
+    any cli.read<Options>(_, _, _, _, _) returned options {
+      any read_targets(file) returned goals {
+        any read_fleet(files) returned all {
+          identical((file, files), (options.targets, options.files))
+            and is_report_of(sections, all.records, goals)
+        }
+      }
+    }
+  }
+
+  claim print_report.calls.size <= 1 and read_fleet.calls.size <= 1 and read_targets.calls.size <= 1
+  claim never uses Stdout except [print_report, cli.read, cli.report]
+
+  // A verdict's exit code is given exactly when the report was printed, and it's the right one.
+  claim (result is 2 | 4 and not print_report returned _)
+    or cli.read failed _
+    or (print_report returned _ and any read_targets(_) returned goals {
+      any read_fleet(_) returned all { is_exit_code_for(result, all.records, goals) }
+    })
+
   // A second --targets would replace the first, whose targets would never be judged.
   options = cli.read<Options>("latency", reject_repeats: true) catch e { return cli.report(e) }
   overall = run(options) catch e {

@@ -103,6 +103,53 @@ pub fn sections(all: Fleet, goals: Targets, lists_buckets: Bool) -> List<Section
   made
 }
 
+spec fn has_verdict(outcome: Verdict, records: [Record], goals: Targets) -> Bool {
+  any function: Text {
+    is_reported(function, records, goals)
+      and verdict_on_all(buckets_of(records, function), goals.for_function(function)) == outcome
+  }
+}
+
+pub spec fn any_missed(records: [Record], goals: Targets) -> Bool {
+  has_verdict(:missed, records, goals)
+}
+
+pub spec fn all_met(records: [Record], goals: Targets) -> Bool {
+  has_verdict(:met, records, goals)
+    and not has_verdict(:missed, records, goals)
+    and not has_verdict(:unknown, records, goals)
+}
+
+pub fn overall(made: [Section]) -> Verdict {
+  claim every all: Fleet, goals: Targets {
+    if is_report_of(made, all.records, goals) {
+      (result == :met) == all_met(all.records, goals)
+        and (result == :missed) == any_missed(all.records, goals)
+    }
+  }
+
+  verdict.overall(made.map(section => section.verdict))
+}
+
+// If all is called met, then every function has a target, and kept each of them wherever its
+// requests fell.
+pub proof fn all_met_hides_no_miss(all: Fleet, goals: Targets, function: Text, times: [List<Int>]) {
+  require all_met(all.records, goals), is_reported(function, all.records, goals)
+  require percentile.could_have_happened(times, buckets_of(all.records, function))
+
+  claim not goals.for_function(function).is_empty()
+  claim every target in goals.for_function(function) {
+    percentile.holds(times, target.percent, target.limit)
+  } by {
+    percentile.truth_is_between(
+      times,
+      buckets_of(all.records, function),
+      target.percent,
+      target.limit,
+    )
+  }
+}
+
 pub proof fn order_does_not_matter(a: Fleet, b: Fleet, goals: Targets, lists_buckets: Bool) {
   require is_permutation(a.records, b.records)
 

@@ -1,8 +1,13 @@
 // Puts a report into words.
 part of report
 
+// Every section, each with a blank line after it, and then the summary.
+pub spec fn written(all: [Section]) -> [u8] {
+  all.flat_map(section => section.written() + "\n".bytes) + written_summary(all)
+}
+
 // A heading, and then a line for each row.
-pub spec fn Section.written(self) -> [u8] {
+spec fn Section.written(self) -> [u8] {
   "{@function}: {@verdict.label}\n".bytes + @rows.flat_map(row => row.text().bytes)
 }
 
@@ -48,7 +53,22 @@ fn time_text(micros: Micros) -> Text {
   time.format_duration(duration)
 }
 
+spec fn written_summary(all: [Section]) -> [u8] {
+  tally(all, :met)
+    + " met, "
+    + tally(all, :missed)
+    + " missed, "
+    + tally(all, :unknown)
+    + " can't be judged\n"
+}
+
+spec fn tally(all: [Section], outcome: Verdict) -> [u8] {
+  decimal_with_commas(all.count(section => section.verdict == outcome))
+}
+
 pub fn summary(all: [Section]) -> Text {
+  claim result.bytes == written_summary(all)
+
   tallies = Verdict.all.map(outcome => {
     "{all.count(section => section.verdict == outcome).with_commas()} {outcome.label}"
   })

@@ -44,7 +44,7 @@ proof fn real_counts(times: [List<Int>], buckets: [Bucket], limit: Int) {
 }
 
 // Whatever really happened lies between the worst case and the best.
-proof fn truth_is_between(times: [List<Int>], buckets: [Bucket], percent: Percent, limit: Int) {
+pub proof fn truth_is_between(times: [List<Int>], buckets: [Bucket], percent: Percent, limit: Int) {
   require could_have_happened(times, buckets)
 
   claim if holds_at_worst(buckets, percent, limit) { holds(times, percent, limit) }
