@@ -23,30 +23,74 @@ pub table Mistake | message: Str {
 
 pub data InvalidLine { number: Int, mistake: Mistake }
 
+// What one line says. `function` is none for `*`.
+data Entry { function: FunctionName?, target: Target }
+
+spec fn says(lines: [Str], function: Text?, target: Target) -> Bool {
+  any line in lines {
+    parse_line(line) returns some(entry) and entry.function == function and entry.target == target
+  }
+}
+
+spec fn names(lines: [Str], function: Text) -> Bool {
+  any line in lines {
+    parse_line(line) returns some(entry) and entry.function == function
+  }
+}
+
+spec fn Targets.are_those_of(self, lines: [Str]) -> Bool {
+  (every target: Target { @fallback.has(target) == says(lines, none, target) })
+    and (every function: Text { @by_function.has(function) == names(lines, function) })
+    and every function: Text, target: Target {
+      (@by_function.get(function) is some(own) and own.has(target)) == says(lines, function, target)
+    }
+}
+
 pub fn parse(text: Str) -> Targets {
+  // A function has the targets of all of its own lines, or if it has none, of all those for `*`.
+  claim if succeeds {
+    every function: Text, target: Target {
+      owner: Text? = if names(text.lines(), function) { function } else { none }
+      result.for_function(function).has(target) == says(text.lines(), owner, target)
+    }
+  }
+
+  // A line with a mistake is never skipped.
+  claim if succeeds {
+    every line in text.lines() { parse_line(line) returns _ }
+  }
+
+  lines = text.lines()
   var targets = Targets {}
-  for index, line in text.trim_prefix("\u{feff}").lines() {
-    (content, _) = line.cut('#')
-    if content.is_blank() { continue }
-    targets.add_line(content) catch mistake { fail InvalidLine { number: index + 1, mistake } }
+  for index, line in lines {
+    invariant targets.are_those_of(lines[..index])
+
+    found = parse_line(line) catch mistake { fail InvalidLine { number: index + 1, mistake } }
+    entry = found else continue
+    if entry.function is some(function) {
+      targets.by_function.get_or_insert(function, []).push(entry.target)
+    } else {
+      targets.fallback.push(entry.target)
+    }
   }
 
   targets
 }
 
-fn Targets.add_line(edit self, line: Str) {
-  [name, percent, limit] = line.words().list() else fail Mistake.wrong_shape
+// Returns none for a line that's blank or only a comment.
+fn parse_line(line: Str) -> Entry? {
+  (content, _) = line.cut('#')
+  if content.is_blank() { return none }
+
+  [name, percent, limit] = content.words().list() else fail Mistake.wrong_shape
   target = Target {
     percent: percentile.parse(percent) else fail Mistake.invalid_percent,
     limit: parse_limit(limit) else fail Mistake.invalid_limit,
   }
 
-  if name == "*" {
-    @fallback.push(target)
-  } else {
-    function = FunctionName.of(name) else fail Mistake.invalid_name
-    @by_function.get_or_insert(function, []).push(target)
-  }
+  if name == "*" { return Entry { function: none, target } }
+  function = FunctionName.of(name) else fail Mistake.invalid_name
+  Entry { function, target }
 }
 
 // A fraction of a microsecond is dropped. That can't change a verdict, since times are whole.

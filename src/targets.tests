@@ -22,3 +22,12 @@ test "a limit needs a unit, and has to be in range" {
   limit = each("250", "-1ms", "soon", "99999999999999999999s", "9223372036854775807us")
   expect parse("pay p99 {limit}") fails InvalidLine { mistake: :invalid_limit, .. }
 }
+
+test "a fraction of a microsecond is dropped, and never rounded up" {
+  expect parse("* p99 1.9999ms").fallback == [Target { percent: 99, limit: 1999 }]
+}
+
+test "a line reads back as the target that was written" (percent: percentile.Percent, limit: u32) {
+  expect parse("pay {percentile.label(percent)} {limit}us").for_function("pay")
+    == [Target { percent, limit }]
+}
