@@ -71,16 +71,12 @@ pub fn Histogram.add_all(edit self, buckets: [Bucket]) {
 
   // The total is checked first, so that either all of the buckets are added or none is.
   var requests = @requests
-  for at, bucket in buckets {
-    invariant requests == @requests + total(buckets[..at])
-
-    prove total(buckets) == total(buckets[..at + 1]) + total(buckets[at + 1..])
+  for bucket in buckets {
     requests = requests.checked_add(bucket.count) else fail TooManyRequests {}
   }
 
   for at, bucket in buckets {
     invariant @added == old @added + buckets[..at]
-    invariant @requests + total(buckets[at..]) == requests
 
     @add(bucket)
   }

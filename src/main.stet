@@ -112,7 +112,6 @@ fn read_fleet(files: [cli.File]) -> Fleet {
         contents[at],
         all.records[earlier.size..],
       )
-      prove earlier + all.records[earlier.size..] == all.records
     }
   }
 

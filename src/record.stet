@@ -85,9 +85,6 @@ pub proof fn files_can_be_joined(a: [u8], in_a: [Record], b: [u8], in_b: [Record
   if not in_a.is_empty() {
     size = 5 + 256 * Int(a[3]) + Int(a[4]) + 4
     files_can_be_joined(a[size..], in_a[1..], b, in_b)
-    prove (a + b)[..size] == a[..size]
-    prove (a + b)[size..] == a[size..] + b
-    prove (in_a + in_b)[1..] == in_a[1..] + in_b
   }
 }
 

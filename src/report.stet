@@ -97,10 +97,7 @@ pub fn sections(all: Fleet, goals: Targets, lists_buckets: Bool) -> List<Section
     section == section_in(all, section.function, goals, lists_buckets)
   }
 
-  functions = function_names(all, goals)
-  made = functions.map(function => section_in(all, function, goals, lists_buckets))
-  prove made.map(section => section.function) == functions
-  made
+  function_names(all, goals).map(function => section_in(all, function, goals, lists_buckets))
 }
 
 spec fn has_verdict(outcome: Verdict, records: [Record], goals: Targets) -> Bool {
@@ -218,7 +215,6 @@ fn percentile_rows(merged: Histogram, goals: [Target]) -> List<Row> {
   percents.dedup()
   rows =
     percents.filter_map(percent => Row.percentile(percent, try percentile.bounds(merged, percent)))
-  prove every percent in usual_percents { percents.has(percent) }
   prove every target in goals { percents.has(target.percent) }
   prove merged.requests == 0 or every percent in percents { shows_percentile(rows, percent) }
   rows

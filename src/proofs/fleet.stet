@@ -17,6 +17,7 @@ proof fn buckets_are_only_reordered(a: [Record], b: [Record], function: Str) {
   prove every bucket: Bucket {
     buckets_of(a, function).count_of(bucket) == buckets_of(b, function).count_of(bucket)
   } by {
+    // Each side is a sum over the records, and a sum doesn't depend on their order.
     counts_by_record(a, function, bucket)
     counts_by_record(b, function, bucket)
   }
