@@ -190,6 +190,7 @@ fn main() -> u8 {
   claim never uses Stdout except [print_report, cli.read, cli.report]
 
   // A verdict's exit code is given exactly when the report was printed, and it's the right one.
+  // std/cli chooses the code for a wrong command line.
   claim (result is 2 | 4 and not print_report returned _)
     or cli.read failed _
     or (print_report returned _ and any read_targets(_) returned goals {

@@ -55,6 +55,9 @@ pub fn parse(text: Str) -> Targets {
     }
   }
 
+  // Each function that's named is kept, so it's reported even if it has no records.
+  claim if succeeds { result.are_those_of(text.lines()) }
+
   // A line with a mistake is never skipped.
   claim if succeeds {
     every line in text.lines() { parse_line(line) returns _ }

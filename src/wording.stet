@@ -19,8 +19,29 @@ pub fn Section.text(self) -> Text {
   text
 }
 
+spec fn exact_time(micros: Int) -> [u8] {
+  if micros <= 1 << 60 { time.duration_text(1000 * micros) } else { signed_decimal(micros) + "µs" }
+}
+
+spec fn exact_span(span: Span) -> [u8] {
+  if span.high == unbounded { return exact_time(span.low) + " or more" }
+  exact_time(span.low) + " to " + exact_time(span.high)
+}
+
 fn Row.text(self) -> Text {
   claim never panics
+
+  // A row's values reach its line, and none is rounded.
+  claim match self {
+    :requests(count, false) => result.bytes == "  requests   " + decimal_with_commas(count) + "\n"
+    :requests(count, true) =>
+      result.bytes == "  requests   at least " + decimal_with_commas(count) + "\n"
+    :percentile(_, span) => result.bytes.ends_with(" " + exact_span(span) + "\n")
+    :target(_, outcome) => result.bytes.ends_with(": " + outcome.label.bytes + "\n")
+    :saturated(span) =>
+      result.bytes.starts_with("  SATURATED  a counter for " + exact_span(span) + " ")
+    :bucket(_) | :no_target => true
+  }
 
   match self {
     :requests(count, is_saturated) => "  requests   {count_text(count, is_saturated)}\n"
