@@ -38,14 +38,28 @@ A line of the targets file, such as `checkout p99 250ms`, means that at least 99
 A million records take about five seconds. Memory grows with the number of functions and not of records, and is about 50 MB for 10,000 functions.
 
 ## What's proved
-- Merging keeps the exact number of requests, in all and in each bucket, and gives the same buckets in any order. A record only counts toward its own function.
-- Wherever the requests fell within the decoded buckets, and however many a saturated counter missed, the true percentile is within the bounds, a target that's judged met holds, and one that's judged missed doesn't.
-- If there are requests, a target is judged whenever its best and worst cases agree.
-- A decoded counter is marked as saturated exactly when it's at its generation's limit, and each marked counter gets a row in its function's part of the report.
-- A record is merged only if the old decoder read the same name, counts, bucket ends and saturation. That comparison is made at run time, on every record.
+The proofs cover the way from the files to the printed report and the exit code. They take as given what one record decodes to and what one line of the targets file says, which are only tested. They're about runs that finish, and `stet prove` lists no assumption.
+
+- **Reading.** If there's a report, each record of each named file, or else of standard input, was merged exactly once, and no byte was left over. That holds as long as no file changes while it's read.
+- **Merging** keeps the exact number of requests, in all and in each bucket. A record only counts toward its own function. The same records in any order give the same buckets and the same report.
+- **Targets.** A function is judged on all of its own lines in the targets file, or if it has none, on all those for `*`, and on no others.
+- **Bounds and verdicts.** Wherever the requests fell within the decoded buckets, and however many a saturated counter missed, the true percentile is within the bounds, a target that's judged met holds, and one that's judged missed doesn't. If there are requests, a target is judged whenever its best and worst cases agree.
+- **The report** has one section for each function that has a record or a line of its own. It gives the function's exact count, the bounds of its percentiles if it has requests, and each target's own verdict. A function is called met exactly when it has targets and met them all, and missed exactly when it missed one.
+- **Saturation.** A decoded counter is marked as saturated exactly when it's at its generation's limit. Each marked counter has a SATURATED row, and there's no other. The count says "at least" exactly when there's one.
+- **Printing.** Every row of every section is printed, and then a summary with the right tallies. The number of requests and the bounds are printed without rounding, and a target's line ends with its verdict.
+- **The exit code.** After a report, it's 0 exactly when there are functions and each met all of its targets, 1 exactly when one missed a target, and otherwise 3. If the command line is valid and the report wasn't printed in full, the program returns 2 or 4.
+
+## What's checked at run time
+The old decoder has to read the same name, counts, bucket ends and saturation from every record. It's proved that no record is merged without passing that check.
 
 ## What's only tested
-- That decoding, the layouts and the counters' limits follow FORMAT.md. They're compared with the Go code, on valid and damaged records.
+The whole output and the exit code are compared with a plain model's (src/model.tests), on generated records and targets, shuffled and split between files. These rest on that and the other tests:
+
+- That valid input gets a report. A program that refused everything would keep the rules above.
+- That decoding a record, the layouts and the counters' limits follow FORMAT.md. They're compared with the Go code, on valid and damaged records.
+- Reading the name, the percentile and the time from a line of the targets file.
 - That the bounds can't be narrowed, by trying every placement of a few requests.
-- Reading the files and the targets, wording and printing the report, and the exit codes.
+- Which percentiles are always shown, the order of a section's rows, and that none is repeated.
+- The words for a verdict, a percentile's name and a target's goal. For `--buckets`, its wording and that it leaves out no bucket.
+- The command line, refusing a file that's named twice, the error messages, and which errors give 2 and which 4.
 - All of the Go code.
