@@ -38,7 +38,7 @@ A line of the targets file, such as `checkout p99 250ms`, means that at least 99
 A million records take about five seconds. Memory grows with the number of functions and not of records, and is about 50 MB for 10,000 functions.
 
 ## What's proved
-The proofs cover the way from the files to the printed report and the exit code. They take as given what one record decodes to and what one line of the targets file says, which are only tested. They're about runs that finish, and `stet prove` lists no assumption.
+The proofs cover the way from the files to the printed report and the exit code. They take as given what one record decodes to and what one line of the targets file says, which are only tested. They rely on the claims of Stet's own libraries, and say nothing of a run that panics, runs out of memory or is ended by a closed pipe.
 
 - **Reading.** If there's a report, each record of each named file, or else of standard input, was merged exactly once, and no byte was left over. That holds as long as no file changes while it's read.
 - **Merging** keeps the exact number of requests, in all and in each bucket. A record only counts toward its own function. The same records in any order give the same buckets and the same report.
