@@ -1,5 +1,6 @@
 import glue
 import random
+import sim
 import server/scenarios { CommandResult, run_command, write_file }
 import ./helpers { framed }
 import ./layout { Generation }
@@ -113,6 +114,24 @@ test "a file that can't be read isn't taken for an empty one" with scenarios {
     write_file("days/monday", framed(2, [1, 'f', 7]))
     expect run_command("days/monday days") == refusal(2, "\"days\": it's a folder")
     expect run_command("-t gone days/monday") == refusal(2, "\"gone\": no such file or folder")
+  })
+}
+
+test "a log that's rotated during a run isn't counted twice" with scenarios {
+  with_tool(() => {
+    write_file("log", packed("f", 1, 1000, 100))
+    write_file("log.1", packed("f", 1, 5_000_000, 7))
+    (outcome, _) = sim.pause_at_file_operation(
+      each(1..=30),
+      1m,
+      () => run_command("log log.1"),
+      _ => {
+        io.rename("log", "log.1")
+        write_file("log", "")
+      },
+    )
+
+    expect not outcome.stdout.contains("requests   200")
   })
 }
 
