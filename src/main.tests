@@ -135,6 +135,56 @@ test "a log that's rotated during a run isn't counted twice" with scenarios {
   })
 }
 
+type LogChange = append | rotate | copy_and_empty | replace | remove
+
+fn change_logs(change: LogChange, newest: [u8]) {
+  match change {
+    :append => {
+      file = io.open_to_write("log")
+      file.add(newest)
+    }
+    :rotate => {
+      io.rename("log", "log.1")
+      write_file("log", newest)
+    }
+    :copy_and_empty => {
+      (current, older) = (io.open_to_write("log"), io.open_to_write("log.1"))
+      older.write_at(0, io.read("log"))
+      current.resize(0)
+    }
+    :replace => io.save("log", newest)
+    :remove => io.remove("log.1")
+  }
+}
+
+test "a report is of the files as they were before a change or after it, and never a mix"
+    with scenarios {
+  change = each(LogChange.all)
+  command = each("log log.1", "log.1 log")
+  operation = each(1..=20)
+  newest = packed("f", 1, 50_000, 3000)
+  with_tool(() => {
+    write_file("log", packed("f", 1, 1000, 100))
+    write_file("log.1", packed("f", 1, 5_000_000, 7))
+    earlier = run_command(command)
+    (during, changed) = sim.pause_at_file_operation(
+      operation,
+      1m,
+      () => run_command(command),
+      _ => change_logs(change, newest),
+    )
+
+    if operation == 20 { expect changed is none }  // So no operation was left out.
+
+    if during.exit_code == 2 {
+      // A file that the platform is still adding to has to get its report.
+      expect during.stdout == "" and changed is not none and change != :append
+    } else {
+      expect during == earlier or during == run_command(command)
+    }
+  })
+}
+
 type Requests = List<(Generation, u16)> where it.size > 0
 
 test "a verdict never contradicts the real times" (requests: Requests, limit_ms: u16)
