@@ -22,4 +22,5 @@
 - A damaged or disputed record stops the run, with its file and byte offset and no report. So does a function with more than 2⁶³ − 1 requests.
 - An option that's given twice is refused, so that a second targets file can't silently replace the first.
 - A file that's named twice is refused, even under another name. Records have no ids, so a copy of one is counted again, and a file that's cut exactly between two records looks complete.
+- If a named file has been replaced or is shorter by the time that all are read, as when logs are rotated, there's no report. Records that are appended after a file is opened are left for the next run.
 - If whatever reads the report stops early, as `head` does, the program ends quietly with 141.

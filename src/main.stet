@@ -89,13 +89,14 @@ fn read_fleet(files: [cli.File]) -> Fleet {
   claim if succeeds and files.is_empty() { are_read_from_stdin(result.records) }
   claim if succeeds and not files.is_empty() { are_read_from(result.records, files) }
 
-  refuse_repeats(files)
   var all = Fleet.new()
   if files.is_empty() {
     read_records(edit all, io.stdin())
     return all
   }
 
+  at_start = files.map(file => io.stat(file.path()) else fail io.error(file.path(), :missing))
+  refuse_repeats(files, at_start)
   for at, file in files {
     invariant are_read_from(all.records, files[..at])
 
@@ -115,17 +116,32 @@ fn read_fleet(files: [cli.File]) -> Fleet {
     }
   }
 
+  refuse_changes(files, at_start)
   all
 }
 
 // A file that's named twice, as by two patterns that overlap, would have its requests counted
 // twice.
-fn refuse_repeats(files: [cli.File]) {
+fn refuse_repeats(files: [cli.File], stats: [system.Stat]) {
+  require files.size == stats.size
+
   var seen = Set<(Int, Int)>()
-  for file in files {
-    stat = io.stat(file.path()) else fail io.error(file.path(), :missing)
+  for at, stat in stats {
     if not seen.add((stat.device, stat.inode)) {
-      fail Failure { message: "{file}: this file was already given" }
+      fail Failure { message: "{files[at]}: this file was already given" }
+    }
+  }
+}
+
+// Rotating logs moves records from one name to another, so they may have been read twice or not at
+// all. It does no harm if a file has only grown, or was removed once it had been opened.
+fn refuse_changes(files: [cli.File], at_start: [system.Stat]) {
+  require files.size == at_start.size
+
+  for at, earlier in at_start {
+    now = io.stat(files[at].path()) else continue
+    if not now.is_same_file(earlier) or (now.kind is :file and now.size < earlier.size) {
+      fail Failure { message: "{files[at]}: this file was replaced or shortened during the run" }
     }
   }
 }

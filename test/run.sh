@@ -35,6 +35,10 @@ for link in hard.lh soft.lh; do
   grep -q "$link: this file was already given" err
 done
 
+# A pipe can be named like a file.
+cat day.lh | expect_exit 1 --targets "$root/example/targets.txt" /dev/stdin
+diff "$root/example/report.txt" out
+
 # A large input gives the same report backwards, and has every request in it.
 awk 'BEGIN {
   for (i = 0; i < 100000; i++) {
