@@ -31,3 +31,7 @@ test "a line reads back as the target that was written" (percent: percentile.Per
   expect parse("pay {percentile.label(percent)} {limit}us").for_function("pay")
     == [Target { percent, limit }]
 }
+
+test "a comment that ends with a lone CR doesn't swallow the next target" {
+  expect parse("* p99 1h # the default\rpay p99 1ms\r") fails InvalidLine { number: 1, .. }
+}
