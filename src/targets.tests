@@ -35,3 +35,39 @@ test "a line reads back as the target that was written" (percent: percentile.Per
 test "a comment that ends with a lone CR doesn't swallow the next target" {
   expect parse("* p99 1h # the default\rpay p99 1ms\r") fails InvalidLine { number: 1, .. }
 }
+
+// All that Unicode says must end a line.
+const line_endings: List<Text> = [
+  "\n",
+  "\r\n",
+  "\r",
+  "\u{b}",
+  "\u{c}",
+  "\u{85}",
+  "\u{2028}",
+  "\u{2029}",
+]
+
+test "every target that an editor shows is read, or else the file is refused" (
+  draws: List<(u16?, Bool, u8)>,
+) {
+  // Half of the files have only LF and CR LF, and have to be accepted.
+  endings = line_endings[..each(2, line_endings.size)]
+  var text = "", shown = List<Target>()
+  for (micros, has_comment, ending) in draws {
+    if micros is some(limit) {
+      text.add("pay p99 {limit}us")
+      shown.push(Target { percent: 99, limit })
+    }
+
+    if has_comment { text.add("\t# was 5 µs") }
+    text.add(endings[ending % endings.size])
+  }
+
+  targets = parse(text) catch _ {
+    expect endings.size > 2
+    return
+  }
+
+  expect targets.for_function("pay") == shown
+}
