@@ -17,6 +17,7 @@
 - A percentile is the shortest time that at least that share of requests stayed within. Nothing is interpolated, and both bounds are included.
 - Functions are listed by the bytes of their names. Each shows p50, p90, p99, p99.9 and the percentiles of its targets.
 - A function can't be judged if it has no target or no requests. One that only the targets file names is listed too.
+- The targets file is UTF-8, and its lines end with LF or CR LF. Any other line break between words is refused, even in a comment.
 - A target's percentile is above 0 and at most 100, with up to six decimals. Its time needs a unit unless it's 0, and any fraction of a microsecond is dropped.
 - Saturated counters of one function that cover the same times share one SATURATED row. Saturation only changes the exit code by changing a verdict.
 - A damaged or disputed record stops the run, with its file and byte offset and no report. So does a function with more than 2⁶³ − 1 requests.

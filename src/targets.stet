@@ -19,6 +19,7 @@ pub table Mistake | message: Str {
   invalid_name    | "expected * or a name of up to 255 letters, digits and -_./:"
   invalid_percent | "expected a percentile above p0 and up to p100, with at most six decimals"
   invalid_limit   | "expected a time such as 250ms or 1.5s"
+  odd_line_ending | "expected lines that end with LF or CR LF"
 }
 
 pub data InvalidLine { number: Int, mistake: Mistake }
@@ -80,8 +81,16 @@ pub fn parse(text: Str) -> Targets {
   targets
 }
 
+// An editor may start a new line at one of these, but `Str.lines` doesn't.
+fn is_odd_line_ending(char: Char) -> Bool {
+  char is '\r' | '\u{b}' | '\u{c}' | '\u{85}' | '\u{2028}' | '\u{2029}'
+}
+
 // Returns none for a line that's blank or only a comment.
 fn parse_line(line: Str) -> Entry? {
+  // Otherwise a comment could run on over what looks like the next target.
+  if line.trim().char_list().any(is_odd_line_ending) { fail Mistake.odd_line_ending }
+
   (content, _) = line.cut('#')
   if content.is_blank() { return none }
 

@@ -33,7 +33,10 @@ test "a line reads back as the target that was written" (percent: percentile.Per
 }
 
 test "a comment that ends with a lone CR doesn't swallow the next target" {
-  expect parse("* p99 1h # the default\rpay p99 1ms\r") fails InvalidLine { number: 1, .. }
+  expect parse("* p99 1h # the default\rpay p99 1ms\r") fails InvalidLine {
+    number: 1,
+    mistake: :odd_line_ending,
+  }
 }
 
 // All that Unicode says must end a line.
