@@ -5,7 +5,7 @@ import server/scenarios { CommandResult, run_command, write_file }
 import ./helpers { framed }
 import ./layout { Generation }
 import ./model { TargetLine }
-import ./old_codec { OldCodec, Timing }
+import ./old_codec { OldCodec, OldRecord, Timing }
 
 fn with_tool(scene: fn()) { scenarios.run(main, autostart: false, scene) }
 
@@ -107,6 +107,11 @@ test "a record that only the old decoder refuses gives no report" with scenarios
       "standard input: byte 0: the old decoder refuses this record: histpack: invalid counters",
     )
   })
+}
+
+test "a record that only the old decoder accepts is a disagreement" with scenarios {
+  OldCodec.decode.answer_next([OldRecord { function: "f", buckets: [] }])
+  with_tool(() => { expect run_command("", framed(4, [1, 'f'])).exit_code == 4 })
 }
 
 test "a file that can't be read isn't taken for an empty one" with scenarios {
