@@ -7,12 +7,17 @@ pub type Disagreement = refused(Text) | read_differently(function: Text)
 
 // `packed` is exactly one record.
 pub fn decode_confirmed(packed: [u8]) -> Record {
+  require not packed.is_empty()
+
   claim if succeeds { result == record.decode(packed) }
   claim if succeeds {
     any OldCodec.decode(given) returned old_records {
       given == packed and old_records.size == 1 and agree(result, old_records[0])
     }
   }
+
+  // A record is only called damaged if the old decoder refuses it too.
+  claim if fails record.Damage { OldCodec.decode(packed) failed _ }
 
   decoded = record.decode(packed)
   old_records = OldCodec.decode(packed) catch e { fail Disagreement.refused(e.message) }
