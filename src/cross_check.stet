@@ -1,9 +1,10 @@
 // Has the old decoder confirm each record that the new one reads.
 import ./bucket { Bucket }
 import ./old_codec { OldBucket, OldCodec, OldRecord }
-import ./record { Record }
+import ./record { Damage, Record }
 
-pub type Disagreement = refused(Text) | read_differently(function: Text)
+// What the old decoder did with the record.
+pub type Disagreement = refused(Text) | accepted(despite: Damage) | read_differently(function: Text)
 
 // `packed` is exactly one record.
 pub fn decode_confirmed(packed: [u8]) -> Record {
@@ -17,9 +18,13 @@ pub fn decode_confirmed(packed: [u8]) -> Record {
   }
 
   // A record is only called damaged if the old decoder refuses it too.
-  claim if fails record.Damage { OldCodec.decode(packed) failed _ }
+  claim if fails Damage { OldCodec.decode(packed) failed _ }
 
-  decoded = record.decode(packed)
+  decoded = record.decode(packed) catch damage {
+    _ = OldCodec.decode(packed) catch _ { fail damage }
+    fail Disagreement.accepted(damage)
+  }
+
   old_records = OldCodec.decode(packed) catch e { fail Disagreement.refused(e.message) }
   expected = OldRecord { function: decoded.function, buckets: decoded.buckets.map(in_old_form) }
   if old_records != [expected] { fail Disagreement.read_differently(decoded.function) }

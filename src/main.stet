@@ -165,6 +165,7 @@ fn explain(bad: BadRecord, source: Str) -> Failure {
     :damaged(damage) => damage.message
     :too_many_requests => "the function has too many requests to count"
     :disputed(:refused(why)) => "the old decoder refuses this record: {why}"
+    :disputed(:accepted(damage)) => "only the old decoder accepts this record: {damage.message}"
     :disputed(:read_differently(function)) =>
       "the old decoder reads this record of {function} differently"
   }

@@ -111,7 +111,14 @@ test "a record that only the old decoder refuses gives no report" with scenarios
 
 test "a record that only the old decoder accepts is a disagreement" with scenarios {
   OldCodec.decode.answer_next([OldRecord { function: "f", buckets: [] }])
-  with_tool(() => { expect run_command("", framed(4, [1, 'f'])).exit_code == 4 })
+  with_tool(() => {
+    reason = "the record has an unknown bucket layout"
+    expect run_command("", framed(4, [1, 'f']))
+      == refusal(4, "standard input: byte 0: only the old decoder accepts this record: {reason}")
+
+    // The real one refuses it too.
+    expect run_command("", framed(4, [1, 'f'])) == refusal(2, "standard input: byte 0: {reason}")
+  })
 }
 
 test "a file that can't be read isn't taken for an empty one" with scenarios {
