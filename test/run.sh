@@ -39,6 +39,13 @@ done
 cat day.lh | expect_exit 1 --targets "$root/example/targets.txt" /dev/stdin
 diff "$root/example/report.txt" out
 
+# A mistake in the timings doesn't spoil the file that they were to be added to.
+cp day.lh appended.lh
+if { yes 'f 1 10ms*1' | head -n 200; echo 'f 1 oops'; } | ./histpack >> appended.lh 2> err; then
+  echo "histpack accepted a mistake"; exit 1
+fi
+cmp day.lh appended.lh
+
 # A large input gives the same report backwards, and has every request in it.
 awk 'BEGIN {
   for (i = 0; i < 100000; i++) {
