@@ -10,6 +10,7 @@ import (
 	"bufio"
 	"errors"
 	"fmt"
+	"io"
 	"math"
 	"os"
 	"strconv"
@@ -49,8 +50,8 @@ func pack(fields []string) ([]byte, error) {
 	return histpack.Encode(record)
 }
 
-func run() error {
-	lines, out := bufio.NewScanner(os.Stdin), bufio.NewWriter(os.Stdout)
+func run(input io.Reader, output io.Writer) error {
+	lines, out := bufio.NewScanner(input), bufio.NewWriter(output)
 	lines.Buffer(nil, math.MaxInt)
 	for number := 1; lines.Scan(); number++ {
 		fields := strings.Fields(lines.Text())
@@ -69,7 +70,7 @@ func run() error {
 }
 
 func main() {
-	if err := run(); err != nil {
+	if err := run(os.Stdin, os.Stdout); err != nil {
 		fmt.Fprintln(os.Stderr, err)
 		os.Exit(1)
 	}
