@@ -25,3 +25,4 @@
 - A file that's named twice is refused, even under another name. Records have no ids, so a copy of one is counted again, and a file that's cut exactly between two records looks complete.
 - If a named file has been replaced or is shorter by the time that all are read, as when logs are rotated, there's no report. Records that are appended after a file is opened are left for the next run.
 - If whatever reads the report stops early, as `head` does, the program ends quietly with 141.
+- The Go command histpack holds its records until all of its input is read, and writes none if a line is wrong. A full disk or a kill can still cut its output short.

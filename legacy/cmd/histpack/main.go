@@ -50,8 +50,11 @@ func pack(fields []string) ([]byte, error) {
 	return histpack.Encode(record)
 }
 
+// The records go in one write, so that a mistake in the input or another run that appends to the
+// same file can't leave part of one there.
 func run(input io.Reader, output io.Writer) error {
-	lines, out := bufio.NewScanner(input), bufio.NewWriter(output)
+	var records []byte
+	lines := bufio.NewScanner(input)
 	lines.Buffer(nil, math.MaxInt)
 	for number := 1; lines.Scan(); number++ {
 		fields := strings.Fields(lines.Text())
@@ -62,11 +65,13 @@ func run(input io.Reader, output io.Writer) error {
 		if err != nil {
 			return fmt.Errorf("line %d: %w", number, err)
 		}
-		if _, err := out.Write(packed); err != nil {
-			return err
-		}
+		records = append(records, packed...)
 	}
-	return errors.Join(lines.Err(), out.Flush())
+	if err := lines.Err(); err != nil {
+		return err
+	}
+	_, err := output.Write(records)
+	return err
 }
 
 func main() {
