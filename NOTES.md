@@ -4,6 +4,8 @@
 - SPEC.md doesn't give the packed format or its bucket layouts. FORMAT.md defines three generations, and the Go code in legacy/ is their reference. Are there real files that it has to match?
 - Should a counter that hit its limit always stop a verdict? Today it stands for that many requests or any number more, and a verdict is still given if no such number could change it.
 - Should the records before a damaged one still be reported? Today they aren't, since the lost ones could be the slow ones.
+- Can the format gain record ids and an end marker? Without them, a copy of a file is counted again, and a file that's empty or cut exactly between two records looks complete. Either can turn a miss into exit code 0. So can a file that's rewritten in place during a run, if it ends up no shorter.
+- Should a closed pipe, as after `| head`, give an error and exit code 2? Today the program ends quietly with 141, as most commands do.
 
 ## Rules that must always hold
 1. Merging never loses or invents a request.
@@ -22,7 +24,6 @@
 - Saturated counters of one function that cover the same times share one SATURATED row. Saturation only changes the exit code by changing a verdict.
 - A damaged or disputed record stops the run, with its file and byte offset and no report. So does a function with more than 2⁶³ − 1 requests.
 - An option that's given twice is refused, so that a second targets file can't silently replace the first.
-- A file that's named twice is refused, even under another name. Records have no ids, so a copy of one is counted again, and a file that's cut exactly between two records looks complete.
+- A file that's named twice is refused, even under another name.
 - If a named file has been replaced or is shorter by the time that all are read, as when logs are rotated, there's no report. Records that are appended after a file is opened are left for the next run.
-- If whatever reads the report stops early, as `head` does, the program ends quietly with 141.
 - The Go command histpack holds its records until all of its input is read, and writes none if a line is wrong. A full disk or a kill can still cut its output short.

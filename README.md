@@ -31,14 +31,16 @@ A line of the targets file, such as `checkout p99 250ms`, means that at least 99
 |-|-|
 | 0 | Every function met its targets |
 | 1 | A function missed a target |
-| 2 | The arguments or the input are wrong, or the report couldn't be written |
+| 2 | The arguments or the input are wrong, a file was replaced or shortened during the run, or the report couldn't be written |
 | 3 | Nothing was missed, but a function can't be judged, or there are no functions |
 | 4 | The two decoders disagree, so there's no report |
+| 101 or 102 | The program or the old decoder crashed, or memory ran out |
+| 141 | Whatever was reading the report stopped early, as `head` does |
 
-A million records take about five seconds. Memory grows with the number of functions and not of records, and is about 50 MB for 10,000 functions.
+A million records take five to ten seconds. Memory grows with the number of functions and not of records, and is about 50 MB for 10,000 functions.
 
 ## What's proved
-The proofs cover the way from the files to the printed report and the exit code. They take as given what one record decodes to and what one line of the targets file says, which are only tested. They rely on the claims of Stet's own libraries, and say nothing of a run that panics, runs out of memory or is ended by a closed pipe.
+The proofs cover the way from the files to the printed report and the exit code. They take as given what one record decodes to, where a line of the targets file ends and what it says, which are only tested. They rely on the claims of Stet's own libraries, and say nothing of a run that panics, runs out of memory or is ended by a closed pipe.
 
 - **Reading.** If there's a report, each record of each named file, or else of standard input, was merged exactly once, and no byte was left over. That holds as long as no file changes while it's read.
 - **Merging** keeps the exact number of requests, in all and in each bucket. A record only counts toward its own function. The same records in any order give the same buckets and the same report.
@@ -47,17 +49,18 @@ The proofs cover the way from the files to the printed report and the exit code.
 - **The report** has one section for each function that has a record or a line of its own. It gives the function's exact count, the bounds of its percentiles if it has requests, and each target's own verdict. A function is called met exactly when it has targets and met them all, and missed exactly when it missed one.
 - **Saturation.** A decoded counter is marked as saturated exactly when it's at its generation's limit. Each marked counter has a SATURATED row, and there's no other. The count says "at least" exactly when there's one.
 - **Printing.** Every row of every section is printed, and then a summary with the right tallies. The number of requests and the bounds are printed without rounding, and a target's line ends with its verdict.
-- **The exit code.** After a report, it's 0 exactly when there are functions and each met all of its targets, 1 exactly when one missed a target, and otherwise 3. If the command line is valid and the report wasn't printed in full, the program returns 2 or 4.
+- **The exit code.** After a report, it's 0 exactly when there are functions and each met all of its targets, 1 exactly when one missed a target, and otherwise 3. If a valid command line asks for a report and it wasn't printed in full, the program returns 2 or 4.
 
 ## What's checked at run time
-The old decoder has to read the same name, counts, bucket ends and saturation from every record. It's proved that no record is merged without passing that check.
+The old decoder has to read the same name, counts, bucket ends and saturation from every record. It's proved that no record is merged without passing that check. A whole record that the new decoder refuses is put to the old one too, and is only called damaged if both refuse it. Input that's cut short or doesn't start with `LH` is refused without asking.
 
 ## What's only tested
 The whole output and the exit code are compared with a plain model's (src/model.tests), on generated records and targets, shuffled and split between files. These rest on that and the other tests:
 
 - That valid input gets a report. A program that refused everything would keep the rules above.
 - That decoding a record, the layouts and the counters' limits follow FORMAT.md. They're compared with the Go code, on valid and damaged records.
-- Reading the name, the percentile and the time from a line of the targets file.
+- Reading the name, the percentile and the time from a line of the targets file, and that a comment can't hide the next line.
+- That rotating the files during a run doesn't give a report that mixes the old ones with the new.
 - That the bounds can't be narrowed, by trying every placement of a few requests.
 - Which percentiles are always shown, the order of a section's rows, and that none is repeated.
 - The words for a verdict, a percentile's name and a target's goal. For `--buckets`, its wording and that it leaves out no bucket.
