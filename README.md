@@ -25,6 +25,8 @@ Over 99% of the counted requests were fast, but a slow bucket's counter stopped,
 
 Name any number of files, or none to read standard input. `--buckets` also lists the merged counts.
 
+**Check that the files are the right ones, and whole.** The format has no record ids or end marker. So a copied file counts twice, and one that's empty, cut between records or rewritten in place can look complete. Any of these can turn a miss into exit code 0.
+
 A line of the targets file, such as `checkout p99 250ms`, means that at least 99% of checkout's requests take 250 ms or less. A function may have several lines, and has to meet them all. `*` stands for each function with no line of its own, and `#` starts a comment.
 
 | Exit code | Meaning |
