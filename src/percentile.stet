@@ -8,7 +8,7 @@ import ./histogram { Histogram }
 pub type SixPlaces = Decimal(6)
 pub type Percent = SixPlaces where 0 < it <= 100
 
-const units_in_whole = 100_000_000
+pub const units_in_whole = 100_000_000
 
 // Reads a percentile's label, such as p99.9.
 pub fn parse(text: Str) -> Percent? { Percent.of(try SixPlaces.read(try text.strip_prefix("p"))) }
@@ -117,7 +117,7 @@ fn saturated_buckets(merged: Histogram) -> List<Bucket> {
 }
 
 // Returns the fewest requests that make up `percent` of them all.
-fn rank_of(percent: Percent, requests: Count) -> Int {
+pub fn rank_of(percent: Percent, requests: Count) -> Int {
   claim 1 <= result <= requests
   claim every part: Int { (part >= result) == is_enough(part, requests, percent) }
 

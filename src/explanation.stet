@@ -1,0 +1,65 @@
+// Works out how close a target came. A request is slow if it took longer than the target's limit.
+import ./bucket { Count }
+import ./histogram { Histogram }
+import ./percentile { SixPlaces, rank_of, units_in_whole }
+import ./verdict { Target }
+
+// Both ends are included. An end is none if a saturated counter could take it past any number.
+pub data CountRange { least: Int?, greatest: Int? }
+
+// Percentages, with the least rounded down and the greatest up.
+pub data ShareRange { least: SixPlaces, greatest: SixPlaces }
+
+pub data Ranges {
+  slow: CountRange,
+  allowed: CountRange,  // The most requests that could be slow with the target still holding.
+  left: CountRange,     // The number allowed less the number slow.
+  within: ShareRange,   // The requests that weren't slow.
+}
+
+fn ranges(merged: Histogram, target: Target) -> Ranges {
+  require merged.requests > 0
+
+  (buckets, requests, limit) = (merged.buckets, merged.requests, target.limit)
+  fewest_slow = buckets.sum(bucket => if bucket.span.low > limit { bucket.count } else { 0 })
+  most_slow = buckets.sum(bucket => if bucket.span.high > limit { bucket.count } else { 0 })
+  hides_slow = buckets.any(bucket => bucket.is_saturated and bucket.span.high > limit)
+  hides_fast = buckets.any(bucket => bucket.is_saturated and bucket.span.low <= limit)
+
+  // A missed request adds at most one to the number allowed, so a slow one never leaves more to
+  // spare. At p100 it adds nothing.
+  allowed = requests - rank_of(target.percent, requests)
+  can_allow_more = target.percent < 100
+
+  Ranges {
+    slow: CountRange { least: fewest_slow, greatest: unless(hides_slow, most_slow) },
+    allowed: CountRange {
+      least: allowed,
+      greatest: unless(can_allow_more and (hides_slow or hides_fast), allowed),
+    },
+    left: CountRange {
+      least: unless(hides_slow, allowed - most_slow),
+      greatest: unless(can_allow_more and hides_fast, allowed - fewest_slow),
+    },
+    within: ShareRange {
+      least: if hides_slow { 0 } else { share_rounded_down(requests - most_slow, requests) },
+      greatest: if hides_fast { 100 } else { share_rounded_up(requests - fewest_slow, requests) },
+    },
+  }
+}
+
+fn unless(is_endless: Bool, end: Int) -> Int? {
+  if is_endless { none } else { end }
+}
+
+fn share_rounded_down(part: Int, whole: Count) -> SixPlaces {
+  require 0 <= part <= whole
+
+  SixPlaces.units(Int(i128(part) * units_in_whole / whole))
+}
+
+fn share_rounded_up(part: Int, whole: Count) -> SixPlaces {
+  require 0 <= part <= whole
+
+  SixPlaces.units(Int((i128(part) * units_in_whole + whole - 1) / whole))
+}
