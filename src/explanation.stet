@@ -1,8 +1,9 @@
 // Works out how close a target came. A request is slow if it took longer than the target's limit.
-import ./bucket { Count }
+import ./bucket { Bucket, Count }
 import ./histogram { Histogram }
+import ./layout { Generation }
 import ./percentile { SixPlaces, rank_of, units_in_whole }
-import ./verdict { Target }
+import ./verdict { Limit, Target }
 
 // Both ends are included. An end is none if a saturated counter could take it past any number.
 pub data CountRange { least: Int?, greatest: Int? }
@@ -15,6 +16,26 @@ pub data Ranges {
   allowed: CountRange,  // The most requests that could be slow with the target still holding.
   left: CountRange,     // The number allowed less the number slow.
   within: ShareRange,   // The requests that weren't slow.
+}
+
+// A merged bucket that covers both slow times and others.
+pub data Doubt { generation: Generation, bucket: Bucket }
+
+pub data Explanation { ranges: Ranges, doubts: List<Doubt> }
+
+// Returns none if there are no requests.
+pub fn explain(merged: Histogram, target: Target) -> Explanation? {
+  if merged.requests == 0 { return none }
+  Explanation { ranges: ranges(merged, target), doubts: doubts(merged, target.limit) }
+}
+
+// No two layouts have a span in common, so a merged bucket's requests are all of one generation.
+fn doubts(merged: Histogram, limit: Limit) -> List<Doubt> {
+  split = merged.buckets.filter(bucket => bucket.span.low <= limit < bucket.span.high)
+  Generation.all.filter_map(generation => {
+    bucket = try split.first_where(bucket => generation.spans().has(bucket.span))
+    Doubt { generation, bucket }
+  })
 }
 
 fn ranges(merged: Histogram, target: Target) -> Ranges {

@@ -1,4 +1,3 @@
-import ./bucket { Bucket }
 import ./helpers { counted, merged, saturated }
 import ./percentile { Percent }
 
@@ -43,6 +42,31 @@ test "the most requests that a function can have are explained exactly" {
       left: between(-92_233_720_368, most - 92_233_720_370),
       within: ShareRange { least: 0, greatest: 100 },
     }
+}
+
+expect explain(merged([]), Target { percent: 99, limit: 9 }) is none
+
+test "doubts are in order of generation, and not of time" {
+  first = counted(64_000, 127_999, 5)
+  second = saturated(50_001, 100_000, 8)
+  third = counted(81_920, 98_303, 7)
+  expect doubts(merged([counted(0, 999, 1), third, second, first]), 90_000) == [
+    Doubt { generation: :first, bucket: first },
+    Doubt { generation: :second, bucket: second },
+    Doubt { generation: :third, bucket: third },
+  ]
+}
+
+test "each bucket of each layout is in doubt from its first time until its last" {
+  generation = each(Generation.all)
+  for span in generation.spans() {
+    bucket = Bucket { span, count: 1 }
+    for limit in [span.low - 1, span.low, span.high - 1, span.high].filter_map(Limit.of) {
+      is_split = limit == span.low or limit == span.high - 1
+      expected: List<Doubt> = if is_split { [Doubt { generation, bucket }] } else { [] }
+      expect doubts(merged([bucket]), limit) == expected
+    }
+  }
 }
 
 data Outcome { fast: Int, slow: Int }
