@@ -28,7 +28,7 @@ None.
 - A `doubt` row follows for each merged bucket that has requests and covers both slow times and others, in order of generation.
 - The line `targets in doubt` follows the summary, even if it's all zeros. Each target row that can't be judged counts once for each generation among its `doubt` rows, and once for saturation if its function has any saturated counter. A target that's listed twice has two rows, so it counts twice.
 - A damaged or disputed record stops the run, with its file and byte offset and no report. So does a function with more than 2⁶³ − 1 requests.
-- An option that's given twice is refused, so that a second targets file can't silently replace the first.
+- `--targets` is refused if it's given twice, so that a second targets file can't silently replace the first. Repeating `--buckets` or `--explain` changes nothing.
 - A file that's named twice is refused, even under another name.
 - If a named file has been replaced or is shorter by the time that all are read, as when logs are rotated, there's no report. Records that are appended after a file is opened are left for the next run.
 - The Go command histpack holds its records until all of its input is read, and writes none if a line is wrong. A full disk or a kill can still cut its output short.

@@ -1,4 +1,4 @@
-// latency [--targets FILE] [--buckets] [FILE...]
+// latency [--targets FILE] [--buckets] [--explain] [FILE...]
 must only panic explicitly
 
 import cli
@@ -7,7 +7,7 @@ import system
 import ./cross_check
 import ./fleet { BadRecord, Fleet }
 import ./record { Record, packs }
-import ./report { Section, is_report_of }
+import ./report { Extras, Section, is_report_of }
 import ./targets { Targets }
 import ./verdict { Verdict }
 
@@ -21,10 +21,14 @@ data Options {
   files: List<cli.File>,  // packed records (standard input if there are none)
   targets: cli.File?,     // a file of lines such as: checkout p99 250ms
   buckets: Bool,          // list the merged buckets too
+  explain: Bool,          // show how close each target came, and what left it in doubt
 }
 
 Options is cli.Cli {
-  files as "FILE", targets as "-t --targets FILE", buckets as "-b --buckets"
+  files as "FILE",
+  targets as "-t --targets FILE",
+  buckets as "-b --buckets",
+  explain as "-e --explain"
 }
 
 table exit_code(overall: Verdict) -> u8 {
@@ -185,7 +189,8 @@ fn print_report(sections: [Section]) {
 
 fn run(options: Options) -> Verdict {
   goals = read_targets(options.targets)
-  sections = report.sections(read_fleet(options.files), goals, options.buckets)
+  extras = Extras { buckets: options.buckets, explanations: options.explain }
+  sections = report.sections(read_fleet(options.files), goals, extras)
   print_report(sections)
   report.overall(sections)
 }

@@ -4,7 +4,7 @@ import sim
 import server/scenarios { CommandResult, run_command, write_file }
 import ./helpers { framed }
 import ./layout { Generation }
-import ./model { TargetLine }
+import ./model { Flags, TargetLine }
 import ./old_codec { OldCodec, OldRecord, Timing }
 
 fn with_tool(scene: fn()) { scenarios.run(main, autostart: false, scene) }
@@ -274,15 +274,17 @@ test "the report is a plain model's, however the records are ordered and split" 
   var rng = random.new(seed)
   var records = List.filled_by(rng.below(13), _ => random_record(edit rng))
   lines = List.filled_by(rng.below(8), _ => random_line(edit rng))
-  lists_buckets = rng.below(2) == 1
+  flags = Flags { lists_buckets: rng.below(2) == 1, explains: rng.below(2) == 1 }
 
   input = records.join([])
-  (stdout, code) = model.report(OldCodec.decode(input), lines, lists_buckets)
+  (stdout, code) = model.report(OldCodec.decode(input), lines, flags)
   expected = CommandResult { exit_code: code, stdout }
 
   rng.shuffle(edit records)
   cut = rng.below(records.size + 1)
-  options = if lists_buckets { "-t goals -b" } else { "-t goals" }
+  var options = "-t goals"
+  if flags.lists_buckets { options.add(" -b") }
+  if flags.explains { options.add(" -e") }
   with_tool(() => {
     write_file("goals", lines.map(line => line.text()).join(""))
     write_file("first", records[..cut].join([]))
@@ -291,5 +293,12 @@ test "the report is a plain model's, however the records are ordered and split" 
 
     // Standard input is ignored once a file is named.
     expect run_command("{options} first second", input) == expected
+  })
+}
+
+test "the help lists --explain, which may be repeated like any flag" with scenarios {
+  with_tool(() => {
+    expect run_command("--help").stdout.contains("-e, --explain")
+    expect run_command("-e --explain") == run_command("-e")
   })
 }

@@ -8,8 +8,10 @@ pub data TargetLine { function: Text, per_mille: Int, limit: Int }
 
 pub fn TargetLine.text(self) -> Text { "{@function} {percentile_name(@per_mille)} {@limit}us\n" }
 
+pub data Flags { lists_buckets: Bool, explains: Bool }
+
 // Returns what's printed, and the exit code.
-pub fn report(records: [OldRecord], lines: [TargetLine], lists_buckets: Bool) -> (Text, u8) {
+pub fn report(records: [OldRecord], lines: [TargetLine], flags: Flags) -> (Text, u8) {
   named = records.map(one => one.function) + lines.map(line => line.function)
   var text = "", verdicts = List<Text>()
   for function in Set.of(named.filter(name => name != "*")).keys().sorted() {
@@ -17,7 +19,7 @@ pub fn report(records: [OldRecord], lines: [TargetLine], lists_buckets: Bool) ->
     owner: Str = if lines.any(line => line.function == function) { function } else { "*" }
     own_lines = lines.filter(line => line.function == owner)
     verdict = worst(own_lines.map(line => verdict_on(counters, line)))
-    text.add("{function}: {verdict}\n{rows(counters, own_lines, lists_buckets)}\n")
+    text.add("{function}: {verdict}\n{rows(counters, own_lines, flags)}\n")
     verdicts.push(verdict)
   }
 
@@ -34,7 +36,7 @@ pub fn report(records: [OldRecord], lines: [TargetLine], lists_buckets: Bool) ->
   )
 }
 
-fn rows(counters: [OldBucket], lines: [TargetLine], lists_buckets: Bool) -> Text {
+fn rows(counters: [OldBucket], lines: [TargetLine], flags: Flags) -> Text {
   var text = row("requests", amount(counters))
   if not counters.is_empty() {
     shown = Set.of(lines.map(line => line.per_mille) + [500, 900, 990, 999])
@@ -43,15 +45,15 @@ fn rows(counters: [OldBucket], lines: [TargetLine], lists_buckets: Bool) -> Text
     }
   }
 
-  var flags = ""
+  var warnings = ""
   for (low, high) in Set.of(counters.map(one => (one.low, one.high))).keys().sorted() {
     alike = counters.filter(one => one.low == low and one.high == high)
-    if lists_buckets {
+    if flags.lists_buckets {
       text.add(row("bucket", "{between(low, high)}: {amount(alike)}"))
     }
 
     if alike.any(one => one.is_at_limit) {
-      flags.add(row("SATURATED", "a counter for {between(low, high)} hit its limit"))
+      warnings.add(row("SATURATED", "a counter for {between(low, high)} hit its limit"))
     }
   }
 
@@ -59,9 +61,10 @@ fn rows(counters: [OldBucket], lines: [TargetLine], lists_buckets: Bool) -> Text
   for line in lines {
     goal = "{percentile_name(line.per_mille)} within {duration(line.limit)}"
     text.add(row("target", "{goal}: {verdict_on(counters, line)}"))
+    if flags.explains and not counters.is_empty() { text.add(explained(counters, line)) }
   }
 
-  text + flags
+  text + warnings
 }
 
 // Over a thousand times what a test's counters add up to, so enough to move p0.1 or p99.9.
@@ -107,6 +110,104 @@ fn verdict_on(counters: [OldBucket], line: TargetLine) -> Text {
   if may_hold(counters, line.per_mille, line.limit) { "can't be judged" } else { "missed" }
 }
 
+data Outcome { fast: i128, slow: i128 }
+
+// Puts the counted requests at either end of their buckets. Then one counter at its limit, or none,
+// hides `missed` more at either end of its own.
+fn outcomes(counters: [OldBucket], limit: Int, missed: i128) -> List<Outcome> {
+  var found = List<Outcome>()
+  for at_top in [false, true] {
+    slow = counters
+      .filter(one => (if at_top { one.high } else { one.low }) > limit)
+      .sum(one => one.count)
+    seen = Outcome { fast: counters.sum(one => one.count) - slow, slow }
+    found.push(seen)
+    for time in counters.filter(one => one.is_at_limit).flat_map(one => [one.low, one.high]) {
+      if time > limit {
+        found.push(Outcome { ..seen, slow: seen.slow + missed })
+      } else {
+        found.push(Outcome { ..seen, fast: seen.fast + missed })
+      }
+    }
+  }
+
+  found
+}
+
+// Searches for the most slow requests with which the target holds.
+fn allowed(outcome: Outcome, per_mille: Int) -> i128 {
+  all = outcome.fast + outcome.slow
+  var holding: i128 = 0, failing = all
+  while failing - holding > 1 {
+    slow = (holding + failing) / 2
+    if (all - slow) * 1000 >= all * per_mille { holding = slow } else { failing = slow }
+  }
+
+  holding
+}
+
+// Enough missed requests to take a share within a millionth of a percent of its end.
+const deluge: i128 = 1 << 80
+
+// An end that moves when more requests are missed has no bound.
+fn count_range(counters: [OldBucket], limit: Int, value: fn(Outcome) -> i128) -> Text {
+  near = outcomes(counters, limit, deluge).map(value).sorted()
+  far = outcomes(counters, limit, 2 * deluge).map(value).sorted()
+  (least, greatest) = (near[0], near[near.size - 1])
+  match (least == far[0], greatest == far[far.size - 1]) {
+    (true, true) => from_to(Int(least).with_commas(), Int(greatest).with_commas())
+    (true, false) => "{Int(least).with_commas()} or more"
+    (false, true) => "{Int(greatest).with_commas()} or less"
+    (false, false) => "unknown"
+  }
+}
+
+fn share_range(counters: [OldBucket], limit: Int) -> Text {
+  all = outcomes(counters, limit, deluge)
+  fast = all.map(one => one.fast * 100_000_000 / (one.fast + one.slow)).sorted()
+  slow = all.map(one => one.slow * 100_000_000 / (one.fast + one.slow)).sorted()
+  from_to(percentage(Int(fast[0])), percentage(100_000_000 - Int(slow[0])))
+}
+
+fn percentage(millionths: Int) -> Text {
+  var digits = "{millionths / 1_000_000}.{(millionths % 1_000_000).zero_pad(6)}"
+  while digits.ends_with("0") { digits.truncate(digits.size - 1) }
+  "{digits.trim_suffix(".")}%"
+}
+
+fn from_to(a: Str, b: Str) -> Text {
+  if a == b { a } else { "{a} to {b}" }
+}
+
+// A decoded record doesn't say its generation, so this goes by the edges in FORMAT.md.
+fn generation_of(counter: OldBucket) -> Int {
+  edge = if counter.low > 0 { counter.low } else { counter.high + 1 }
+  if edge % 1000 == 0 { 1 } else if edge % 2 == 1 { 2 } else { 3 }
+}
+
+fn in_doubt(counters: [OldBucket], limit: Int, generation: Int) -> List<OldBucket> {
+  counters.filter(one => generation_of(one) == generation and one.low <= limit and one.high > limit)
+}
+
+fn explained(counters: [OldBucket], line: TargetLine) -> Text {
+  (limit, per_mille) = (line.limit, line.per_mille)
+  var text = inner_row("slow", count_range(counters, limit, one => one.slow))
+  text.add(inner_row("allowed", count_range(counters, limit, one => allowed(one, per_mille))))
+  text.add(
+    inner_row("left", count_range(counters, limit, one => allowed(one, per_mille) - one.slow))
+  )
+  text.add(inner_row("within", share_range(counters, limit)))
+  for generation in 1..=3 {
+    alike = in_doubt(counters, limit, generation)
+    one = alike.first() else continue
+    text.add(
+      inner_row("doubt", "{between(one.low, one.high)}: {amount(alike)} (generation {generation})")
+    )
+  }
+
+  text
+}
+
 fn worst(verdicts: [Text]) -> Text {
   if verdicts.has("missed") { return "missed" }
   if verdicts.has("met") and not verdicts.has("can't be judged") { return "met" }
@@ -114,6 +215,8 @@ fn worst(verdicts: [Text]) -> Text {
 }
 
 fn row(label: Str, value: Str) -> Text { "  {label.pad_end(10)} {value}\n" }
+
+fn inner_row(label: Str, value: Str) -> Text { "    {label.pad_end(8)} {value}\n" }
 
 fn amount(counters: [OldBucket]) -> Text {
   sum = counters.sum(one => one.count).with_commas()

@@ -3,21 +3,25 @@ part wording, proofs/report
 
 import time
 import ./bucket { Bucket, Micros, Span, count_in, is_saturated_in, total, unbounded }
+import ./explanation { CountRange, Doubt, Explanation, ShareRange, explain }
 import ./fleet { Fleet, buckets_of, has_function }
 import ./histogram { Histogram }
-import ./percentile { Percent, encloses, is_best_to_worst }
+import ./percentile { Percent, SixPlaces, encloses, is_best_to_worst }
 import ./record { Record }
 import ./targets { Targets }
 import ./verdict { Target, Verdict, judge, judge_all, verdict_on, verdict_on_all }
 
 const usual_percents: List<Percent> = [50, 90, 99, 99.9]
 
+// What the command line asks to see besides the usual rows.
+pub data Extras { buckets: Bool = false, explanations: Bool = false }
+
 // A row holds values and not words, so that a claim can say whether it's true.
 pub type Row =
   | requests(count: Int, is_saturated: Bool)
   | percentile(Percent, Span)
   | bucket(Bucket)
-  | target(Target, Verdict)
+  | target(Target, Verdict, Frozen<Explanation>?)  // Behind a pointer, to keep every row small.
   | no_target
   | saturated(Span)
 
@@ -32,7 +36,7 @@ spec fn Row.is_true_of(self, buckets: [Bucket], goals: [Target]) -> Bool {
       encloses(span, buckets, percent) and is_best_to_worst(span, buckets, percent)
     :bucket(bucket) => bucket.count == count_in(buckets, bucket.span)
       and bucket.is_saturated == is_saturated_in(buckets, bucket.span)
-    :target(target, outcome) => goals.has(target) and outcome == verdict_on(buckets, target)
+    :target(target, outcome, _) => goals.has(target) and outcome == verdict_on(buckets, target)
     :no_target => goals.is_empty()
     :saturated(span) => is_saturated_in(buckets, span)
   }
@@ -52,7 +56,13 @@ spec fn shows_percentiles(rows: [Row], goals: [Target]) -> Bool {
 }
 
 spec fn shows_targets(rows: [Row], buckets: [Bucket], goals: [Target]) -> Bool {
-  every target in goals { rows.has(:target(target, verdict_on(buckets, target))) }
+  every target in goals {
+    any row in rows {
+      row is :target(shown, outcome, _)
+        and shown == target
+        and outcome == verdict_on(buckets, target)
+    }
+  }
 }
 
 spec fn flags_saturation(rows: [Row], buckets: [Bucket]) -> Bool {
@@ -91,13 +101,11 @@ pub spec fn is_report_of(made: [Section], records: [Record], goals: Targets) -> 
   }
 }
 
-pub fn sections(all: Fleet, goals: Targets, lists_buckets: Bool) -> List<Section> {
+pub fn sections(all: Fleet, goals: Targets, extras: Extras) -> List<Section> {
   claim is_report_of(result, all.records, goals)
-  claim every section in result {
-    section == section_in(all, section.function, goals, lists_buckets)
-  }
+  claim every section in result { section == section_in(all, section.function, goals, extras) }
 
-  function_names(all, goals).map(function => section_in(all, function, goals, lists_buckets))
+  function_names(all, goals).map(function => section_in(all, function, goals, extras))
 }
 
 spec fn has_verdict(outcome: Verdict, records: [Record], goals: Targets) -> Bool {
@@ -147,18 +155,18 @@ pub proof fn all_met_hides_no_miss(all: Fleet, goals: Targets, function: Text, t
   }
 }
 
-pub proof fn order_does_not_matter(a: Fleet, b: Fleet, goals: Targets, lists_buckets: Bool) {
+pub proof fn order_does_not_matter(a: Fleet, b: Fleet, goals: Targets, extras: Extras) {
   require is_permutation(a.records, b.records)
 
-  claim sections(a, goals, lists_buckets) == sections(b, goals, lists_buckets)
+  claim sections(a, goals, extras) == sections(b, goals, extras)
 
-  ours = sections(a, goals, lists_buckets)
-  theirs = sections(b, goals, lists_buckets)
+  ours = sections(a, goals, extras)
+  theirs = sections(b, goals, extras)
   same_names(a, b, ours.map(one => one.function), theirs.map(one => one.function), goals)
   prove ours.size == theirs.size
   prove every at in 0..ours.size { ours[at] == theirs[at] } by {
     prove ours[at].function == theirs[at].function
-    same_section_in(a, b, ours[at].function, goals, lists_buckets)
+    same_section_in(a, b, ours[at].function, goals, extras)
   }
 }
 
@@ -183,19 +191,19 @@ fn function_names(all: Fleet, goals: Targets) -> List<Text> {
   in_order
 }
 
-fn section_in(all: Fleet, function: Str, goals: Targets, lists_buckets: Bool) -> Section {
+fn section_in(all: Fleet, function: Str, goals: Targets, extras: Extras) -> Section {
   no_requests = Histogram.new()
   merged = all.histograms.get(function) else no_requests
-  section_for(function, merged, goals.for_function(function), lists_buckets)
+  section_for(function, merged, goals.for_function(function), extras)
 }
 
-fn section_for(function: Str, merged: Histogram, goals: [Target], lists_buckets: Bool) -> Section {
+fn section_for(function: Str, merged: Histogram, goals: [Target], extras: Extras) -> Section {
   claim result.function == function and result.describes(merged.added, goals)
 
   var rows: List<Row> = [requests_row(merged)]
   rows.append(percentile_rows(merged, goals))
-  if lists_buckets { rows.append(bucket_rows(merged)) }
-  rows.append(target_rows(merged, goals))
+  if extras.buckets { rows.append(bucket_rows(merged)) }
+  rows.append(target_rows(merged, goals, extras.explanations))
   rows.append(saturation_rows(merged))
   Section { function, verdict: judge_all(merged, goals), rows }
 }
@@ -226,11 +234,14 @@ fn bucket_rows(merged: Histogram) -> List<Row> {
   merged.buckets.map(bucket => Row.bucket(bucket))
 }
 
-fn target_rows(merged: Histogram, goals: [Target]) -> List<Row> {
+fn target_rows(merged: Histogram, goals: [Target], explains: Bool) -> List<Row> {
   claim are_true(result, merged.added, goals) and shows_targets(result, merged.added, goals)
 
   if goals.is_empty() { return [:no_target] }
-  goals.map(target => Row.target(target, judge(merged, target)))
+  goals.map(target => {
+    explained = if explains { explain(merged, target) } else { none }
+    Row.target(target, judge(merged, target), explained.map(found => Frozen.of(found)))
+  })
 }
 
 fn saturation_rows(merged: Histogram) -> List<Row> {

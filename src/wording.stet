@@ -6,7 +6,7 @@ pub spec fn written(all: [Section]) -> [u8] {
   all.flat_map(section => section.written() + "\n".bytes) + written_summary(all)
 }
 
-// A heading, and then a line for each row.
+// A heading, and then the text of each row.
 spec fn Section.written(self) -> [u8] {
   "{@function}: {@verdict.label}\n".bytes + @rows.flat_map(row => row.text().bytes)
 }
@@ -37,7 +37,9 @@ fn Row.text(self) -> Text {
     :requests(count, true) =>
       result.bytes == "  requests   at least " + decimal_with_commas(count) + "\n"
     :percentile(_, span) => result.bytes.ends_with(" " + exact_span(span) + "\n")
-    :target(_, outcome) => result.bytes.ends_with(": " + outcome.label.bytes + "\n")
+    :target(_, outcome, none) => result.bytes.ends_with(": " + outcome.label.bytes + "\n")
+    :target(target, outcome, some(explained)) =>
+      result.bytes == target_line(target, outcome).bytes + explanation_text(explained).bytes
     :saturated(span) =>
       result.bytes.starts_with("  SATURATED  a counter for " + exact_span(span) + " ")
     :bucket(_) | :no_target => true
@@ -46,16 +48,54 @@ fn Row.text(self) -> Text {
   match self {
     :requests(count, is_saturated) => "  requests   {count_text(count, is_saturated)}\n"
     :percentile(percent, span) => "  {percentile.label(percent).pad_end(10)} {span_text(span)}\n"
-    :bucket(bucket) =>
-      "  bucket     {span_text(bucket.span)}: {count_text(bucket.count, bucket.is_saturated)}\n"
-    :target(target, outcome) => "  target     {target_text(target)}: {outcome.label}\n"
+    :bucket(bucket) => "  bucket     {bucket_text(bucket)}\n"
+    :target(target, outcome, none) => target_line(target, outcome)
+    :target(target, outcome, some(explained)) =>
+      target_line(target, outcome) + explanation_text(explained)
     :no_target => "  target     none\n"
     :saturated(span) => "  SATURATED  a counter for {span_text(span)} hit its limit\n"
   }
 }
 
-fn target_text(target: Target) -> Text {
-  "{percentile.label(target.percent)} within {time_text(target.limit)}"
+fn target_line(target: Target, outcome: Verdict) -> Text {
+  goal = "{percentile.label(target.percent)} within {time_text(target.limit)}"
+  "  target     {goal}: {outcome.label}\n"
+}
+
+fn explanation_text(explained: Explanation) -> Text {
+  var text = "    slow     {count_range_text(explained.ranges.slow)}\n"
+  text.add("    allowed  {count_range_text(explained.ranges.allowed)}\n")
+  text.add("    left     {count_range_text(explained.ranges.left)}\n")
+  text.add("    within   {share_range_text(explained.ranges.within)}\n")
+  for doubt in explained.doubts { text.add(doubt_line(doubt)) }
+  text
+}
+
+fn count_range_text(range: CountRange) -> Text {
+  match (range.least, range.greatest) {
+    (some(least), some(greatest)) => ends_text(least.with_commas(), greatest.with_commas())
+    (some(least), none) => "{least.with_commas()} or more"
+    (none, some(greatest)) => "{greatest.with_commas()} or less"
+    (none, none) => "unknown"
+  }
+}
+
+fn share_range_text(range: ShareRange) -> Text {
+  ends_text(share_text(range.least), share_text(range.greatest))
+}
+
+fn share_text(share: SixPlaces) -> Text { "{share.text().without_trailing_zeros()}%" }
+
+fn ends_text(least: Str, greatest: Str) -> Text {
+  if least == greatest { least } else { "{least} to {greatest}" }
+}
+
+fn doubt_line(doubt: Doubt) -> Text {
+  "    doubt    {bucket_text(doubt.bucket)} (generation {doubt.generation.number})\n"
+}
+
+fn bucket_text(bucket: Bucket) -> Text {
+  "{span_text(bucket.span)}: {count_text(bucket.count, bucket.is_saturated)}"
 }
 
 fn count_text(count: Int, is_saturated: Bool) -> Text {

@@ -1,10 +1,9 @@
 part of report
 
-proof fn same_section_in(a: Fleet, b: Fleet, function: Text, goals: Targets, lists_buckets: Bool) {
+proof fn same_section_in(a: Fleet, b: Fleet, function: Text, goals: Targets, extras: Extras) {
   require is_permutation(a.records, b.records)
 
-  claim section_in(a, function, goals, lists_buckets)
-    == section_in(b, function, goals, lists_buckets)
+  claim section_in(a, function, goals, extras) == section_in(b, function, goals, extras)
 
   fleet.order_does_not_matter(a, b, function)
 }
