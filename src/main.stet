@@ -178,12 +178,16 @@ fn explain(bad: BadRecord, source: Str) -> Failure {
   Failure { message: "{source}: byte {bad.offset}: {reason}", code }
 }
 
-fn print_report(sections: [Section]) {
-  claim if succeeds { io.printed() == report.written(sections) }
+fn print_report(sections: [Section], explains: Bool) {
+  claim if succeeds and not explains { io.printed() == report.written(sections) }
+  claim if succeeds and explains {
+    io.printed() == report.written(sections) + report.doubt_summary(sections).bytes
+  }
 
   io.with_stdout(add => {
     for section in sections { add("{section.text()}\n") }
     add(report.summary(sections))
+    if explains { add(report.doubt_summary(sections)) }
   })
 }
 
@@ -191,17 +195,18 @@ fn run(options: Options) -> Verdict {
   goals = read_targets(options.targets)
   extras = Extras { buckets: options.buckets, explanations: options.explain }
   sections = report.sections(read_fleet(options.files), goals, extras)
-  print_report(sections)
+  print_report(sections, options.explain)
   report.overall(sections)
 }
 
 fn main() -> u8 {
   // What's printed is a true report on the files that the command line names.
-  claim before print_report(sections) {
+  claim before print_report(sections, explains) {
     any cli.read<Options>(_, _, _, _, _) returned options {
       any read_targets(file) returned goals {
         any read_fleet(files) returned all {
           identical((file, files), (options.targets, options.files))
+            and explains == options.explain
             and is_report_of(sections, all.records, goals)
         }
       }

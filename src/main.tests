@@ -302,3 +302,34 @@ test "the help lists --explain, which may be repeated like any flag" with scenar
     expect run_command("-e --explain") == run_command("-e")
   })
 }
+
+fn is_added_by_explain(line: Str) -> Bool {
+  line.starts_with("    ") or line.starts_with("targets in doubt: ")
+}
+
+test "--explain only adds lines, even if the input is damaged" (seed: u64) with scenarios {
+  var rng = random.new(seed)
+  var input = List.filled_by(rng.below(13), _ => random_record(edit rng)).join([])
+  if rng.below(4) == 0 { input.truncate(rng.below(input.size + 1)) }
+  lines = List.filled_by(rng.below(8), _ => random_line(edit rng))
+  options = pick(edit rng, ["", "-b", "-t goals", "-t goals -b", "-t gone"])
+  with_tool(() => {
+    write_file("goals", lines.map(line => line.text()).join(""))
+    plain = run_command(options, input)
+    explained = run_command("--explain {options}", input)
+    kept = explained.stdout.lines().filter(line => not is_added_by_explain(line))
+    expect plain == CommandResult { ..explained, stdout: kept.map(line => "{line}\n").join("") }
+    if plain.exit_code == 2 { expect explained == plain }
+  })
+}
+
+test "each target row in doubt is counted, and any saturated counter counts against it"
+    with scenarios {
+  // Missed requests could only be fast, and the target would be in doubt without them.
+  input = packed("f", 1, 0, 65_535) + packed("f", 2, 60_000, 1)
+  with_tool(() => {
+    write_file("goals", "f p100 70ms\n".repeat(1000) + "f p50 70ms\n")
+    expect run_command("-e -t goals", input).stdout.lines().last()
+      == "targets in doubt: 0 by generation 1, 1,000 by generation 2, 0 by generation 3, 1,000 by saturation"
+  })
+}

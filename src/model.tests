@@ -13,7 +13,7 @@ pub data Flags { lists_buckets: Bool, explains: Bool }
 // Returns what's printed, and the exit code.
 pub fn report(records: [OldRecord], lines: [TargetLine], flags: Flags) -> (Text, u8) {
   named = records.map(one => one.function) + lines.map(line => line.function)
-  var text = "", verdicts = List<Text>()
+  var text = "", verdicts = List<Text>(), causes = List<Text>()
   for function in Set.of(named.filter(name => name != "*")).keys().sorted() {
     counters = records.filter(one => one.function == function).flat_map(one => one.buckets)
     owner: Str = if lines.any(line => line.function == function) { function } else { "*" }
@@ -21,11 +21,20 @@ pub fn report(records: [OldRecord], lines: [TargetLine], flags: Flags) -> (Text,
     verdict = worst(own_lines.map(line => verdict_on(counters, line)))
     text.add("{function}: {verdict}\n{rows(counters, own_lines, flags)}\n")
     verdicts.push(verdict)
+    for line in own_lines { causes.append(causes_of_doubt(counters, line)) }
   }
 
   met = verdicts.count(verdict => verdict == "met")
   missed = verdicts.count(verdict => verdict == "missed")
   text.add("{met} met, {missed} missed, {verdicts.size - met - missed} can't be judged\n")
+  if flags.explains {
+    tallies = ["generation 1", "generation 2", "generation 3", "saturation"].map(cause => {
+      "{causes.count(found => found == cause)} by {cause}"
+    })
+
+    text.add("targets in doubt: {tallies.join(", ")}\n")
+  }
+
   (
     text,
     match worst(verdicts) {
@@ -187,6 +196,20 @@ fn generation_of(counter: OldBucket) -> Int {
 
 fn in_doubt(counters: [OldBucket], limit: Int, generation: Int) -> List<OldBucket> {
   counters.filter(one => generation_of(one) == generation and one.low <= limit and one.high > limit)
+}
+
+fn causes_of_doubt(counters: [OldBucket], line: TargetLine) -> List<Text> {
+  var causes = List<Text>()
+  if verdict_on(counters, line) != "can't be judged" { return causes }
+
+  for generation in 1..=3 {
+    if not in_doubt(counters, line.limit, generation).is_empty() {
+      causes.push("generation {generation}")
+    }
+  }
+
+  if counters.any(one => one.is_at_limit) { causes.push("saturation") }
+  causes
 }
 
 fn explained(counters: [OldBucket], line: TargetLine) -> Text {

@@ -6,6 +6,7 @@ import ./bucket { Bucket, Micros, Span, count_in, is_saturated_in, total, unboun
 import ./explanation { CountRange, Doubt, Explanation, ShareRange, explain }
 import ./fleet { Fleet, buckets_of, has_function }
 import ./histogram { Histogram }
+import ./layout { Generation }
 import ./percentile { Percent, SixPlaces, encloses, is_best_to_worst }
 import ./record { Record }
 import ./targets { Targets }
@@ -134,6 +135,17 @@ pub fn overall(made: [Section]) -> Verdict {
   }
 
   verdict.overall(made.map(section => section.verdict))
+}
+
+fn Row.is_in_doubt_by(self, generation: Generation) -> Bool {
+  self is :target(_, :unknown, some(explained))
+    and explained.doubts.any(doubt => doubt.generation == generation)
+}
+
+// Any saturated counter of the function counts, whether or not it's what stopped the verdict.
+fn Section.targets_in_doubt_by_saturation(self) -> Int {
+  if not @rows.any(row => row is :saturated(_)) { return 0 }
+  @rows.count(row => row is :target(_, :unknown, _))
 }
 
 // If all is called met, then every function has a target, and kept each of them wherever its

@@ -136,3 +136,15 @@ pub fn summary(all: [Section]) -> Text {
 
   tallies.join(", ") + "\n"
 }
+
+// The line that follows the summary when targets are explained.
+pub fn doubt_summary(all: [Section]) -> Text {
+  var text = "targets in doubt: "
+  for generation in Generation.all {
+    count = all.sum(section => section.rows.count(row => row.is_in_doubt_by(generation)))
+    text.add("{count.with_commas()} by generation {generation.number}, ")
+  }
+
+  by_saturation = all.sum(section => section.targets_in_doubt_by_saturation())
+  text + "{by_saturation.with_commas()} by saturation\n"
+}
