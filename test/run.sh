@@ -64,6 +64,17 @@ for label in requests bucket; do
   [ "$total" = 5500000 ] || { echo "the $label rows add up to $total"; exit 1; }
 done
 
+# --explain only adds lines to that report, and they're the same backwards too.
+printf '* p50 10ms\n* p90 1m\n* p100 1h\n' > several.txt
+expect_exit 1 --targets several.txt forward.lh
+mv out plain
+expect_exit 1 --explain --targets several.txt forward.lh
+mv out explained
+grep -v -e '^    ' -e '^targets in doubt: ' explained | cmp plain -
+[ "$(grep -c '^    left ' explained)" = 3000 ] || { echo "a target wasn't explained"; exit 1; }
+tac timings | ./histpack | expect_exit 1 --explain --targets several.txt
+cmp explained out
+
 # One stray byte at the end is enough to withhold the report.
 printf L >> forward.lh
 expect_exit 2 forward.lh
