@@ -1,5 +1,5 @@
 // Works out how close a target came. A request is slow if it took longer than the target's limit.
-import ./bucket { Bucket, Count }
+import ./bucket { Bucket, Count, Span, total }
 import ./histogram { Histogram }
 import ./layout { Generation }
 import ./percentile { SixPlaces, rank_of, units_in_whole }
@@ -21,12 +21,22 @@ pub data Ranges {
 // A merged bucket that covers both slow times and others.
 pub data Doubt { generation: Generation, bucket: Bucket }
 
-pub data Explanation { ranges: Ranges, doubts: List<Doubt> }
+pub data Explanation {
+  ranges: Ranges,
+  doubts: List<Doubt>,
+  // Any of the function's counters is, whether or not it matters to the target.
+  is_saturated: Bool,
+}
 
 // Returns none if there are no requests.
 pub fn explain(merged: Histogram, target: Target) -> Explanation? {
   if merged.requests == 0 { return none }
-  Explanation { ranges: ranges(merged, target), doubts: doubts(merged, target.limit) }
+
+  Explanation {
+    ranges: ranges(merged, target),
+    doubts: doubts(merged, target.limit),
+    is_saturated: merged.buckets.any(bucket => bucket.is_saturated),
+  }
 }
 
 // No two layouts have a span in common, so a merged bucket's requests are all of one generation.
@@ -42,8 +52,9 @@ fn ranges(merged: Histogram, target: Target) -> Ranges {
   require merged.requests > 0
 
   (buckets, requests, limit) = (merged.buckets, merged.requests, target.limit)
-  fewest_slow = buckets.sum(bucket => if bucket.span.low > limit { bucket.count } else { 0 })
-  most_slow = buckets.sum(bucket => if bucket.span.high > limit { bucket.count } else { 0 })
+  fewest_fast = count_where(merged, span => span.high <= limit)
+  most_fast = count_where(merged, span => span.low <= limit)
+  (fewest_slow, most_slow) = (requests - most_fast, requests - fewest_fast)
   hides_slow = buckets.any(bucket => bucket.is_saturated and bucket.span.high > limit)
   hides_fast = buckets.any(bucket => bucket.is_saturated and bucket.span.low <= limit)
 
@@ -63,10 +74,23 @@ fn ranges(merged: Histogram, target: Target) -> Ranges {
       greatest: unless(can_allow_more and hides_fast, allowed - fewest_slow),
     },
     within: ShareRange {
-      least: if hides_slow { 0 } else { share_rounded_down(requests - most_slow, requests) },
-      greatest: if hides_fast { 100 } else { share_rounded_up(requests - fewest_slow, requests) },
+      least: if hides_slow { 0 } else { share_rounded_down(fewest_fast, requests) },
+      greatest: if hides_fast { 100 } else { share_rounded_up(most_fast, requests) },
     },
   }
+}
+
+fn count_where(merged: Histogram, is_counted: fn(Span) -> Bool) -> Int {
+  claim 0 <= result <= merged.requests
+
+  var count = 0
+  for at, bucket in merged.buckets {
+    invariant 0 <= count <= total(merged.buckets[..at])
+
+    if is_counted(bucket.span) { count += bucket.count }
+  }
+
+  count
 }
 
 fn unless(is_endless: Bool, end: Int) -> Int? {

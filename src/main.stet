@@ -179,15 +179,11 @@ fn explain(bad: BadRecord, source: Str) -> Failure {
 }
 
 fn print_report(sections: [Section], explains: Bool) {
-  claim if succeeds and not explains { io.printed() == report.written(sections) }
-  claim if succeeds and explains {
-    io.printed() == report.written(sections) + report.doubt_summary(sections).bytes
-  }
+  claim if succeeds { io.printed() == report.written(sections, explains) }
 
   io.with_stdout(add => {
     for section in sections { add("{section.text()}\n") }
-    add(report.summary(sections))
-    if explains { add(report.doubt_summary(sections)) }
+    add(report.ending(sections, explains))
   })
 }
 

@@ -137,15 +137,20 @@ pub fn overall(made: [Section]) -> Verdict {
   verdict.overall(made.map(section => section.verdict))
 }
 
-fn Row.is_in_doubt_by(self, generation: Generation) -> Bool {
-  self is :target(_, :unknown, some(explained))
-    and explained.doubts.any(doubt => doubt.generation == generation)
+type Cause = generation(Generation) | saturation
+
+fn Row.is_in_doubt_by(self, cause: Cause) -> Bool {
+  :target(_, :unknown, some(explained)) = self else return false
+  match cause {
+    :generation(generation) => explained.doubts.any(doubt => doubt.generation == generation)
+    :saturation => explained.is_saturated
+  }
 }
 
-// Any saturated counter of the function counts, whether or not it's what stopped the verdict.
-fn Section.targets_in_doubt_by_saturation(self) -> Int {
-  if not @rows.any(row => row is :saturated(_)) { return 0 }
-  @rows.count(row => row is :target(_, :unknown, _))
+fn targets_in_doubt(all: [Section], cause: Cause) -> Int {
+  claim result == all.sum(section => section.rows.count(row => row.is_in_doubt_by(cause)))
+
+  all.flat_map(section => section.rows.filter(row => row.is_in_doubt_by(cause))).size
 }
 
 // If all is called met, then every function has a target, and kept each of them wherever its

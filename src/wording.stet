@@ -2,8 +2,12 @@
 part of report
 
 // Every section, each with a blank line after it, and then the summary.
-pub spec fn written(all: [Section]) -> [u8] {
-  all.flat_map(section => section.written() + "\n".bytes) + written_summary(all)
+pub spec fn written(all: [Section], explains: Bool) -> [u8] {
+  all.flat_map(section => section.written() + "\n".bytes) + written_ending(all, explains)
+}
+
+spec fn written_ending(all: [Section], explains: Bool) -> [u8] {
+  if explains { written_summary(all) + written_doubt_summary(all) } else { written_summary(all) }
 }
 
 // A heading, and then the text of each row.
@@ -127,7 +131,7 @@ spec fn tally(all: [Section], outcome: Verdict) -> [u8] {
   decimal_with_commas(all.count(section => section.verdict == outcome))
 }
 
-pub fn summary(all: [Section]) -> Text {
+fn summary(all: [Section]) -> Text {
   claim result.bytes == written_summary(all)
 
   tallies = Verdict.all.map(outcome => {
@@ -137,14 +141,34 @@ pub fn summary(all: [Section]) -> Text {
   tallies.join(", ") + "\n"
 }
 
-// The line that follows the summary when targets are explained.
-pub fn doubt_summary(all: [Section]) -> Text {
-  var text = "targets in doubt: "
-  for generation in Generation.all {
-    count = all.sum(section => section.rows.count(row => row.is_in_doubt_by(generation)))
-    text.add("{count.with_commas()} by generation {generation.number}, ")
-  }
+spec fn written_doubt_summary(all: [Section]) -> [u8] {
+  "targets in doubt: ".bytes
+    + doubt_tally(all, :generation(:first))
+    + " by generation 1, "
+    + doubt_tally(all, :generation(:second))
+    + " by generation 2, "
+    + doubt_tally(all, :generation(:third))
+    + " by generation 3, "
+    + doubt_tally(all, :saturation)
+    + " by saturation\n"
+}
 
-  by_saturation = all.sum(section => section.targets_in_doubt_by_saturation())
-  text + "{by_saturation.with_commas()} by saturation\n"
+spec fn doubt_tally(all: [Section], cause: Cause) -> [u8] {
+  decimal_with_commas(all.sum(section => section.rows.count(row => row.is_in_doubt_by(cause))))
+}
+
+fn doubt_summary(all: [Section]) -> Text {
+  claim result.bytes == written_doubt_summary(all)
+
+  var text = "targets in doubt: "
+  text.add("{targets_in_doubt(all, :generation(:first)).with_commas()} by generation 1, ")
+  text.add("{targets_in_doubt(all, :generation(:second)).with_commas()} by generation 2, ")
+  text.add("{targets_in_doubt(all, :generation(:third)).with_commas()} by generation 3, ")
+  text + "{targets_in_doubt(all, :saturation).with_commas()} by saturation\n"
+}
+
+pub fn ending(all: [Section], explains: Bool) -> Text {
+  claim result.bytes == written_ending(all, explains)
+
+  if explains { summary(all) + doubt_summary(all) } else { summary(all) }
 }
