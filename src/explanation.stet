@@ -1,9 +1,13 @@
 // Works out how close a target came. A request is slow if it took longer than the target's limit.
-import ./bucket { Bucket, Count, Span, total }
+part proofs/explanation
+
+import ./bucket { Bucket, Count, Span, possibly_within, surely_within, total }
 import ./histogram { Histogram }
 import ./layout { Generation }
-import ./percentile { SixPlaces, rank_of, units_in_whole }
-import ./verdict { Limit, Target }
+import ./percentile {
+  Percent, SixPlaces, could_have_happened, is_enough, rank_of, units_in_whole, within,
+}
+import ./verdict { Limit, Target, Verdict, verdict_on }
 
 // Both ends are included. An end is none if a saturated counter could take it past any number.
 pub data CountRange { least: Int?, greatest: Int? }
@@ -28,6 +32,76 @@ pub data Explanation {
   is_saturated: Bool,
 }
 
+// The greatest number of the requests that could be slow with the target still holding.
+spec fn most_allowed(requests: Int, percent: Percent) -> Int {
+  claim every slow: Int {
+    (slow <= result) == is_enough(requests - slow, requests, percent)
+  }
+
+  (requests * (units_in_whole - percent.units)).floor_div(units_in_whole)
+}
+
+// The shares are in millionths of a percent.
+type Measure = slow | allowed | left | within_rounded_down | within_rounded_up
+
+spec fn Measure.of_counts(self, fast: Int, requests: Int, percent: Percent) -> Int {
+  if requests <= 0 { return 0 }
+
+  match self {
+    :slow => requests - fast
+    :allowed => most_allowed(requests, percent)
+    :left => most_allowed(requests, percent) - (requests - fast)
+    :within_rounded_down => (fast * units_in_whole).floor_div(requests)
+    :within_rounded_up => (fast * units_in_whole + requests - 1).floor_div(requests)
+  }
+}
+
+// How long each request took, by bucket. As `spec data`, it can hold any number of requests.
+spec data History { times: List<List<Int>> }
+
+// The true value, if `times` is how long each request really took.
+spec fn Measure.of(self, times: [List<Int>], target: Target) -> Int {
+  @of_counts(within(times, target.limit), times.sum(group => group.size), target.percent)
+}
+
+// The measure could be at or below a bound exactly when `least` is. So nothing that could have
+// happened is below `least`, and something is at it. If it's none, no bound is too low.
+spec fn Measure.has_least(self, least: Int?, buckets: [Bucket], target: Target) -> Bool {
+  opaque
+  every bound: Int {
+    (if least is some(end) { end <= bound } else { true }) == any real: History {
+      could_have_happened(real.times, buckets) and @of(real.times, target) <= bound
+    }
+  }
+}
+
+spec fn Measure.has_greatest(self, greatest: Int?, buckets: [Bucket], target: Target) -> Bool {
+  opaque
+  every bound: Int {
+    (if greatest is some(end) { end >= bound } else { true }) == any real: History {
+      could_have_happened(real.times, buckets) and @of(real.times, target) >= bound
+    }
+  }
+}
+
+spec fn CountRange.is_range_of(self, measure: Measure, buckets: [Bucket], target: Target) -> Bool {
+  measure.has_least(@least, buckets, target) and measure.has_greatest(@greatest, buckets, target)
+}
+
+// The true value is never outside a range, and no range could be narrower.
+spec fn Ranges.are_exact(self, buckets: [Bucket], target: Target) -> Bool {
+  @slow.is_range_of(:slow, buckets, target)
+    and @allowed.is_range_of(:allowed, buckets, target)
+    and @left.is_range_of(:left, buckets, target)
+    and Measure.within_rounded_down.has_least(@within.least.units, buckets, target)
+    and Measure.within_rounded_up.has_greatest(@within.greatest.units, buckets, target)
+}
+
+spec fn CountRange.agrees_with(self, outcome: Verdict) -> Bool {
+  (outcome == :met) == (@least is some(least) and least >= 0)
+    and (outcome == :missed) == (@greatest is some(greatest) and greatest < 0)
+}
+
 // Returns none if there are no requests.
 pub fn explain(merged: Histogram, target: Target) -> Explanation? {
   if merged.requests == 0 { return none }
@@ -50,6 +124,14 @@ fn doubts(merged: Histogram, limit: Limit) -> List<Doubt> {
 
 fn ranges(merged: Histogram, target: Target) -> Ranges {
   require merged.requests > 0
+
+  claim result.are_exact(merged.added, target) by {
+    prove result.follow_formulas(merged.added, target)
+    formulas_are_exact(result, merged.added, target)
+  }
+
+  // A target is met exactly when `left` can't be negative, and missed exactly when it must be.
+  claim result.left.agrees_with(verdict_on(merged.added, target))
 
   (buckets, requests, limit) = (merged.buckets, merged.requests, target.limit)
   fewest_fast = count_where(merged, span => span.high <= limit)
@@ -82,10 +164,17 @@ fn ranges(merged: Histogram, target: Target) -> Ranges {
 
 fn count_where(merged: Histogram, is_counted: fn(Span) -> Bool) -> Int {
   claim 0 <= result <= merged.requests
+  claim result
+    == merged.buckets.sum(bucket => if is_counted(bucket.span) { bucket.count } else { 0 })
 
   var count = 0
   for at, bucket in merged.buckets {
     invariant 0 <= count <= total(merged.buckets[..at])
+    invariant count == merged.buckets[..at].sum(earlier => if is_counted(earlier.span) {
+      earlier.count
+    } else {
+      0
+    })
 
     if is_counted(bucket.span) { count += bucket.count }
   }

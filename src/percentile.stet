@@ -30,11 +30,11 @@ pub spec fn holds(times: [List<Int>], percent: Percent, limit: Int) -> Bool {
   is_enough(within(times, limit), times.sum(group => group.size), percent)
 }
 
-spec fn within(times: [List<Int>], limit: Int) -> Int {
+pub spec fn within(times: [List<Int>], limit: Int) -> Int {
   times.sum(group => group.count(time => time <= limit))
 }
 
-spec fn is_enough(part: Int, whole: Int, percent: Percent) -> Bool {
+pub spec fn is_enough(part: Int, whole: Int, percent: Percent) -> Bool {
   part * units_in_whole >= whole * percent.units
 }
 

@@ -23,7 +23,7 @@ spec fn same_extremes(merged: Histogram, percent: Percent, limit: Int) -> Bool {
 }
 
 // Bounds the real numbers of fast and slow requests.
-proof fn real_counts(times: [List<Int>], buckets: [Bucket], limit: Int) {
+pub proof fn real_counts(times: [List<Int>], buckets: [Bucket], limit: Int) {
   require could_have_happened(times, buckets)
 
   spec fast = within(times, limit)
