@@ -1,7 +1,9 @@
 // Works out how close a target came. A request is slow if it took longer than the target's limit.
 part proofs/explanation
 
-import ./bucket { Bucket, Count, Span, possibly_within, surely_within, total }
+import ./bucket {
+  Bucket, Count, Span, count_in, is_saturated_in, possibly_within, surely_within, total,
+}
 import ./histogram { Histogram }
 import ./layout { Generation }
 import ./percentile {
@@ -102,8 +104,46 @@ spec fn CountRange.agrees_with(self, outcome: Verdict) -> Bool {
     and (outcome == :missed) == (@greatest is some(greatest) and greatest < 0)
 }
 
-// Returns none if there are no requests.
+spec fn is_split_by(span: Span, limit: Int) -> Bool { span.low <= limit and limit < span.high }
+
+spec fn Doubt.is_true_of(self, buckets: [Bucket], limit: Int) -> Bool {
+  is_split_by(@bucket.span, limit)
+    and @generation.spans().has(@bucket.span)
+    and @bucket.count == count_in(buckets, @bucket.span)
+    and @bucket.is_saturated == is_saturated_in(buckets, @bucket.span)
+}
+
+spec fn shows_doubts_by(
+  generation: Generation,
+  found: [Doubt],
+  buckets: [Bucket],
+  limit: Int,
+) -> Bool {
+  every span in generation.spans() {
+    if is_split_by(span, limit) and count_in(buckets, span) > 0 {
+      any doubt in found { doubt.generation == generation and doubt.bucket.span == span }
+    }
+  }
+}
+
+spec fn are_all_doubts(found: [Doubt], buckets: [Bucket], limit: Int) -> Bool {
+  (every doubt in found { doubt.is_true_of(buckets, limit) })
+    and every generation: Generation { shows_doubts_by(generation, found, buckets, limit) }
+}
+
+// `buckets` are a function's counters as they were decoded, before any merging.
+pub spec fn Explanation.is_true_of(self, buckets: [Bucket], target: Target) -> Bool {
+  opaque
+  @ranges.are_exact(buckets, target)
+    and @ranges.left.agrees_with(verdict_on(buckets, target))
+    and are_all_doubts(@doubts, buckets, target.limit)
+    and @is_saturated == any bucket in buckets { bucket.is_saturated }
+}
+
 pub fn explain(merged: Histogram, target: Target) -> Explanation? {
+  claim (result is none) == (merged.requests == 0)
+  claim if result is some(found) { found.is_true_of(merged.added, target) }
+
   if merged.requests == 0 { return none }
 
   Explanation {
@@ -115,11 +155,35 @@ pub fn explain(merged: Histogram, target: Target) -> Explanation? {
 
 // No two layouts have a span in common, so a merged bucket's requests are all of one generation.
 fn doubts(merged: Histogram, limit: Limit) -> List<Doubt> {
-  split = merged.buckets.filter(bucket => bucket.span.low <= limit < bucket.span.high)
-  Generation.all.filter_map(generation => {
-    bucket = try split.first_where(bucket => generation.spans().has(bucket.span))
-    Doubt { generation, bucket }
-  })
+  claim are_all_doubts(result, merged.added, limit)
+
+  Generation.all.flat_map(generation => doubts_by(generation, merged, limit))
+}
+
+fn doubts_by(generation: Generation, merged: Histogram, limit: Limit) -> List<Doubt> {
+  claim every doubt in result { doubt.is_true_of(merged.added, limit) }
+  claim shows_doubts_by(generation, result, merged.added, limit)
+
+  split_buckets(merged, generation.spans(), limit).map(bucket => Doubt { generation, bucket })
+}
+
+fn split_buckets(merged: Histogram, spans: [Span], limit: Limit) -> List<Bucket> {
+  claim every bucket in result {
+    is_split_by(bucket.span, limit)
+      and spans.has(bucket.span)
+      and bucket.count == count_in(merged.added, bucket.span)
+      and bucket.is_saturated == is_saturated_in(merged.added, bucket.span)
+  }
+
+  claim every span in spans {
+    if is_split_by(span, limit) and count_in(merged.added, span) > 0 {
+      any bucket in result { bucket.span == span }
+    }
+  }
+
+  merged.buckets.filter(
+    bucket => bucket.span.low <= limit < bucket.span.high and spans.has(bucket.span)
+  )
 }
 
 fn ranges(merged: Histogram, target: Target) -> Ranges {

@@ -204,6 +204,7 @@ fn main() -> u8 {
           identical((file, files), (options.targets, options.files))
             and explains == options.explain
             and is_report_of(sections, all.records, goals)
+            and report.is_explained_as_asked(sections, all.records, explains)
         }
       }
     }

@@ -37,7 +37,9 @@ spec fn Row.is_true_of(self, buckets: [Bucket], goals: [Target]) -> Bool {
       encloses(span, buckets, percent) and is_best_to_worst(span, buckets, percent)
     :bucket(bucket) => bucket.count == count_in(buckets, bucket.span)
       and bucket.is_saturated == is_saturated_in(buckets, bucket.span)
-    :target(target, outcome, _) => goals.has(target) and outcome == verdict_on(buckets, target)
+    :target(target, outcome, explained) => goals.has(target)
+      and outcome == verdict_on(buckets, target)
+      and if explained is some(found) { found.is_true_of(buckets, target) }
     :no_target => goals.is_empty()
     :saturated(span) => is_saturated_in(buckets, span)
   }
@@ -102,8 +104,25 @@ pub spec fn is_report_of(made: [Section], records: [Record], goals: Targets) -> 
   }
 }
 
+spec fn explains_all_or_none(rows: [Row], explains: Bool) -> Bool {
+  every row in rows {
+    if row is :target(_, _, explained) { (explained is not none) == explains }
+  }
+}
+
+// A target is explained exactly when that was asked for and its function has requests.
+pub spec fn is_explained_as_asked(made: [Section], records: [Record], explains: Bool) -> Bool {
+  every section in made {
+    explains_all_or_none(
+      section.rows,
+      explains and total(buckets_of(records, section.function)) > 0,
+    )
+  }
+}
+
 pub fn sections(all: Fleet, goals: Targets, extras: Extras) -> List<Section> {
   claim is_report_of(result, all.records, goals)
+  claim is_explained_as_asked(result, all.records, extras.explanations)
   claim every section in result { section == section_in(all, section.function, goals, extras) }
 
   function_names(all, goals).map(function => section_in(all, function, goals, extras))
@@ -216,6 +235,7 @@ fn section_in(all: Fleet, function: Str, goals: Targets, extras: Extras) -> Sect
 
 fn section_for(function: Str, merged: Histogram, goals: [Target], extras: Extras) -> Section {
   claim result.function == function and result.describes(merged.added, goals)
+  claim explains_all_or_none(result.rows, extras.explanations and merged.requests > 0)
 
   var rows: List<Row> = [requests_row(merged)]
   rows.append(percentile_rows(merged, goals))
@@ -253,6 +273,7 @@ fn bucket_rows(merged: Histogram) -> List<Row> {
 
 fn target_rows(merged: Histogram, goals: [Target], explains: Bool) -> List<Row> {
   claim are_true(result, merged.added, goals) and shows_targets(result, merged.added, goals)
+  claim explains_all_or_none(result, explains and merged.requests > 0)
 
   if goals.is_empty() { return [:no_target] }
   goals.map(target => {
