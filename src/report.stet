@@ -206,6 +206,29 @@ pub proof fn order_does_not_matter(a: Fleet, b: Fleet, goals: Targets, extras: E
   }
 }
 
+spec fn Row.unexplained(self) -> Row {
+  if self is :target(target, outcome, _) { :target(target, outcome, none) } else { self }
+}
+
+spec fn Section.only_explains(self, plain: Section) -> Bool {
+  @function == plain.function
+    and @verdict == plain.verdict
+    and @rows.map(row => row.unexplained()) == plain.rows
+}
+
+// Without its explanations, a report is the one that would have been given anyway.
+pub proof fn explaining_only_adds(all: Fleet, goals: Targets, buckets: Bool) {
+  spec plain = sections(all, goals, Extras { buckets, explanations: false })
+  spec explained = sections(all, goals, Extras { buckets, explanations: true })
+  claim explained.size == plain.size
+  claim every at in 0..plain.size { explained[at].only_explains(plain[at]) } by {
+    prove explained[at].function == plain[at].function
+    section_is_only_explained(all, plain[at].function, goals, buckets)
+  }
+
+  same_names(all, all, plain.map(one => one.function), explained.map(one => one.function), goals)
+}
+
 fn function_names(all: Fleet, goals: Targets) -> List<Text> {
   claim names_each_once(result, all.records, goals)
 

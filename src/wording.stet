@@ -41,7 +41,8 @@ fn Row.text(self) -> Text {
     :requests(count, true) =>
       result.bytes == "  requests   at least " + decimal_with_commas(count) + "\n"
     :percentile(_, span) => result.bytes.ends_with(" " + exact_span(span) + "\n")
-    :target(_, outcome, none) => result.bytes.ends_with(": " + outcome.label.bytes + "\n")
+    :target(target, outcome, none) => result.bytes == target_line(target, outcome).bytes
+      and result.bytes.ends_with(": " + outcome.label.bytes + "\n")
     :target(target, outcome, some(explained)) =>
       result.bytes == target_line(target, outcome).bytes + explanation_text(explained).bytes
     :saturated(span) =>

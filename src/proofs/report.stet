@@ -14,3 +14,29 @@ proof fn same_names(a: Fleet, b: Fleet, ours: [Text], theirs: [Text], goals: Tar
 
   claim ours == theirs
 }
+
+proof fn section_is_only_explained(all: Fleet, function: Text, goals: Targets, buckets: Bool) {
+  claim section_in(all, function, goals, Extras { buckets, explanations: true })
+    .only_explains(section_in(all, function, goals, Extras { buckets, explanations: false }))
+
+  no_requests = Histogram.new()
+  merged = all.histograms.get(function) else no_requests
+  rows_are_only_explained(function, merged, goals.for_function(function), buckets)
+}
+
+proof fn rows_are_only_explained(
+  function: Text,
+  merged: Histogram,
+  goals: [Target],
+  buckets: Bool,
+) {
+  claim section_for(function, merged, goals, Extras { buckets, explanations: true })
+    .only_explains(section_for(function, merged, goals, Extras { buckets, explanations: false }))
+
+  prove percentile_rows(merged, goals).map(row => row.unexplained())
+    == percentile_rows(merged, goals)
+  prove bucket_rows(merged).map(row => row.unexplained()) == bucket_rows(merged)
+  prove saturation_rows(merged).map(row => row.unexplained()) == saturation_rows(merged)
+  prove target_rows(merged, goals, true).map(row => row.unexplained())
+    == target_rows(merged, goals, false)
+}
