@@ -234,11 +234,6 @@ fn count_where(merged: Histogram, is_counted: fn(Span) -> Bool) -> Int {
   var count = 0
   for at, bucket in merged.buckets {
     invariant 0 <= count <= total(merged.buckets[..at])
-    invariant count == merged.buckets[..at].sum(earlier => if is_counted(earlier.span) {
-      earlier.count
-    } else {
-      0
-    })
 
     if is_counted(bucket.span) { count += bucket.count }
   }

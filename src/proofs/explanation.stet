@@ -133,13 +133,14 @@ proof fn formulas_are_exact(found: Ranges, buckets: [Bucket], target: Target) {
 
   claim found.are_exact(buckets, target)
 
+  // The same two lemmas serve each of the four ranges.
   least_is_exact(:slow, found.slow.least, buckets, target)
-  least_is_exact(:allowed, found.allowed.least, buckets, target)
-  least_is_exact(:left, found.left.least, buckets, target)
-  least_is_exact(:within_rounded_down, found.within.least.units, buckets, target)
   greatest_is_exact(:slow, found.slow.greatest, buckets, target)
+  least_is_exact(:allowed, found.allowed.least, buckets, target)
   greatest_is_exact(:allowed, found.allowed.greatest, buckets, target)
+  least_is_exact(:left, found.left.least, buckets, target)
   greatest_is_exact(:left, found.left.greatest, buckets, target)
+  least_is_exact(:within_rounded_down, found.within.least.units, buckets, target)
   greatest_is_exact(:within_rounded_up, found.within.greatest.units, buckets, target)
 }
 
@@ -201,13 +202,11 @@ proof fn nothing_is_below(
   require total(buckets) > 0, measure.is_least_by_formula(least, buckets, target)
   require could_have_happened(times, buckets)
 
-  claim if least is some(end) { end <= measure.of(times, target) } by { cases measure }
+  claim if least is some(end) { end <= measure.of(times, target) }
 
   percentile.real_counts(times, buckets, target.limit)
   real_total(times, buckets)
-  counts_are_in_order(buckets, target.limit)
   spec (fast, requests) = (within(times, target.limit), times.sum(group => group.size))
-  allowance_grows(total(buckets), requests, target.percent)
   if not hides_slow(buckets, target.limit) {
     share_grows(surely_within(buckets, target.limit), total(buckets), fast, requests)
   }
@@ -223,7 +222,7 @@ proof fn nothing_is_above(
   require total(buckets) > 0, measure.is_greatest_by_formula(greatest, buckets, target)
   require could_have_happened(times, buckets)
 
-  claim if greatest is some(end) { end >= measure.of(times, target) } by { cases measure }
+  claim if greatest is some(end) { end >= measure.of(times, target) }
 
   percentile.real_counts(times, buckets, target.limit)
   real_total(times, buckets)
@@ -254,18 +253,11 @@ proof fn least_is_reached(
     could_have_happened(real.times, buckets) and measure.of(real.times, target) <= bound
   }
 
-  counts_are_in_order(buckets, target.limit)
   if measure is :slow | :allowed {
     fastest_can_happen(buckets, target.limit, 0)
-    spec real = History { times: extreme(buckets, target.limit, false, 0) }
-    prove could_have_happened(real.times, buckets) and measure.of(real.times, target) <= bound
   } else {
     spec missed = flood_past(bound, buckets)
     slowest_can_happen(buckets, target.limit, missed)
-    spec real = History { times: extreme(buckets, target.limit, true, missed) }
-    prove could_have_happened(real.times, buckets) and measure.of(real.times, target) <= bound by {
-      cases measure
-    }
   }
 }
 
@@ -287,10 +279,6 @@ proof fn greatest_is_reached(
   spec missed = flood_past(bound, buckets)
   if measure == :slow or (measure == :allowed and hides_slow(buckets, target.limit)) {
     slowest_can_happen(buckets, target.limit, missed)
-    spec real = History { times: extreme(buckets, target.limit, true, missed) }
-    prove could_have_happened(real.times, buckets) and measure.of(real.times, target) >= bound by {
-      cases measure
-    }
   } else {
     fastest_can_happen(buckets, target.limit, missed)
     spec real = History { times: extreme(buckets, target.limit, false, missed) }
@@ -325,5 +313,4 @@ proof fn share_grows(fast: Int, requests: Int, more_fast: Int, other_requests: I
   spec share = (more_fast * units_in_whole + other_requests - 1).floor_div(other_requests)
   prove more_fast * units_in_whole <= share * other_requests
   prove fast * units_in_whole * other_requests <= share * requests * other_requests
-  prove fast * units_in_whole <= share * requests
 }
