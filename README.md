@@ -41,6 +41,32 @@ A line of the targets file, such as `checkout p99 250ms`, means that at least 99
 
 A million records take five to ten seconds. Memory grows with the number of functions and not of records, and is about 50 MB for 10,000 functions.
 
+## Explaining a verdict
+`--explain`, or `-e`, adds rows under each target of a function that has requests:
+
+      target     p99 within 50ms: can't be judged
+        slow     30 to 250
+        allowed  100
+        left     -150 to 70
+        within   97.5% to 99.7%
+        doubt    32ms to 63.999ms: 220 (generation 1)
+
+| Row | Meaning |
+|-|-|
+| `slow` | How many requests took longer than the target's time |
+| `allowed` | The most that could be slow with the target still holding |
+| `left` | The number allowed less the number slow. The target is met if this can't be negative, and missed if it must be |
+| `within` | The share of requests that weren't slow, rounded outward to six decimals |
+| `doubt` | A merged bucket that covers both slow times and others |
+
+The first four give the least and the greatest value that the records permit. A saturated counter may have missed any number of requests, so a count can read `A or more`, `B or less` or `unknown`, and a share can reach 0% or 100%.
+
+One more line follows the summary:
+
+    targets in doubt: 72 by generation 1, 52 by generation 2, 62 by generation 3, 0 by saturation
+
+Each target that can't be judged counts once for each generation among its `doubt` rows, and once for saturation if its function has a saturated counter.
+
 ## What's proved
 The proofs cover the way from the files to the printed report and the exit code. They take as given what one record decodes to, where a line of the targets file ends and what it says, which are only tested. They rely on the claims of Stet's own libraries, and say nothing of a run that panics, runs out of memory or is ended by a closed pipe.
 
@@ -50,7 +76,8 @@ The proofs cover the way from the files to the printed report and the exit code.
 - **Bounds and verdicts.** Wherever the requests fell within the decoded buckets, and however many a saturated counter missed, the true percentile is within the bounds, a target that's judged met holds, and one that's judged missed doesn't. If there are requests, a target is judged whenever its best and worst cases agree.
 - **The report** has one section for each function that has a record or a line of its own. It gives the function's exact count, the bounds of its percentiles if it has requests, and each target's own verdict. A function is called met exactly when it has targets and met them all, and missed exactly when it missed one.
 - **Saturation.** A decoded counter is marked as saturated exactly when it's at its generation's limit. Each marked counter has a SATURATED row, and there's no other. The count says "at least" exactly when there's one.
-- **Printing.** Every row of every section is printed, and then a summary with the right tallies. The number of requests and the bounds are printed without rounding, and a target's line ends with its verdict.
+- **Explanations.** With `--explain`, each target of a function that has requests is explained, and otherwise none is. The true value is never outside a range, and no range could be narrower, given the rounding of shares. A target is met exactly when `left` can't be negative, and missed exactly when it must be. Its doubts are just the layouts' buckets that have requests and cover both slow times and others, with their exact counts. The other rows and the exit code don't depend on the option. Putting a range or a doubt into words is only tested.
+- **Printing.** Every row of every section is printed, and then a summary with the right tallies, and with `--explain` the tallies of targets in doubt. The number of requests and the percentiles' bounds are printed without rounding, and a target's line ends with its verdict.
 - **The exit code.** After a report, it's 0 exactly when there are functions and each met all of its targets, 1 exactly when one missed a target, and otherwise 3. If a valid command line asks for a report and it wasn't printed in full, the program returns 2 or 4.
 
 ## What's checked at run time
@@ -63,8 +90,10 @@ The whole output and the exit code are compared with a plain model's (src/model.
 - That decoding a record, the layouts and the counters' limits follow FORMAT.md. They're compared with the Go code, on valid and damaged records.
 - Reading the name, the percentile and the time from a line of the targets file, and that a comment can't hide the next line.
 - That rotating the files during a run doesn't give a report that mixes the old ones with the new.
-- That the bounds can't be narrowed, by trying every placement of a few requests.
+- That a percentile's bounds can't be narrowed, by trying every placement of a few requests.
 - Which percentiles are always shown, the order of a section's rows, and that none is repeated.
 - The words for a verdict, a percentile's name and a target's goal. For `--buckets`, its wording and that it leaves out no bucket.
+- For `--explain`, the words and numbers as they're written in its rows, the order of the doubts and that none is repeated, and which causes a target is counted under. A doubt's generation is found from its bucket's times, and that every decoded bucket is in just one layout is tested too.
+- That `--explain` changes no error.
 - The command line, refusing a file that's named twice, the error messages, and which errors give 2 and which 4.
 - All of the Go code.
