@@ -1,18 +1,20 @@
 # Notes
 
 ## Open questions
-None.
+- Should `--problems` leave out a function that met its targets but has a saturated counter? Its ticket leaves out every function that met its targets, but SPEC.md says that such a counter is always flagged (rule 5), and the only flag is in the function's section. So for now that section is still listed, whole, and the function still counts as met.
 
 ## Rules that must always hold
 1. Merging never loses or invents a request.
 2. The same records give the same result in any order.
 3. A target is called met only if it holds wherever the requests fell within their buckets, and missed only if it fails wherever they fell.
 4. The true percentile is never outside the bounds that are shown.
-5. A counter that hit its limit is always flagged.
+5. A counter that hit its limit is always flagged, even with `--problems`.
 6. No count goes into a report unless the old decoder read the same count.
 7. The true value is never outside a range that `--explain` shows, and no range is wider than the records and the rounding require.
 8. A target with requests is met exactly when `left` can't be negative, and missed exactly when it must be.
 9. `--explain` only adds lines, and they're the same for the same records in any order. Every other line, error and exit code is as it is without it.
+10. A function that missed a target or can't be judged is never left out.
+11. `--problems` only removes whole sections. Each section that's listed, the summary, the line `targets in doubt`, the errors and the exit code are as they are without it.
 
 ## Other rules
 - The format in FORMAT.md is fixed, and gains no record ids or end marker.
@@ -27,8 +29,9 @@ None.
 - A range reads `A to B`, `A` if both ends read the same, `A or more`, `B or less` or `unknown`. Counts have commas. A share has up to six decimals and no trailing zeros, with its least rounded down and its greatest up.
 - A `doubt` row follows for each merged bucket that has requests and covers both slow times and others, in order of generation.
 - The line `targets in doubt` follows the summary, even if it's all zeros. Each target row that can't be judged counts once for each generation among its `doubt` rows, and once for saturation if its function has any saturated counter. A target that's listed twice has two rows, so it counts twice.
+- `--problems` leaves out the section of each function that met its targets and has no saturated counter, and the blank line after it. If no section is left, the output starts with the summary.
 - A damaged or disputed record stops the run, with its file and byte offset and no report. So does a function with more than 2⁶³ − 1 requests.
-- `--targets` is refused if it's given twice, so that a second targets file can't silently replace the first. Repeating `--buckets` or `--explain` changes nothing.
+- `--targets` is refused if it's given twice, so that a second targets file can't silently replace the first. Repeating `--buckets`, `--explain` or `--problems` changes nothing.
 - A file that's named twice is refused, even under another name.
 - If a named file has been replaced or is shorter by the time that all are read, as when logs are rotated, there's no report. Records that are appended after a file is opened are left for the next run.
 - The Go command histpack holds its records until all of its input is read, and writes none if a line is wrong. A full disk or a kill can still cut its output short.
