@@ -1,4 +1,4 @@
-// latency [--targets FILE] [--buckets] [--explain] [FILE...]
+// latency [--targets FILE] [--buckets] [--explain] [--problems] [FILE...]
 must only panic explicitly
 
 import cli
@@ -22,13 +22,15 @@ data Options {
   targets: cli.File?,     // a file of lines such as: checkout p99 250ms
   buckets: Bool,          // list the merged buckets too
   explain: Bool,          // show how close each target came, and what left it in doubt
+  problems: Bool,         // leave out functions that met their targets, unless saturated
 }
 
 Options is cli.Cli {
   files as "FILE",
   targets as "-t --targets FILE",
   buckets as "-b --buckets",
-  explain as "-e --explain"
+  explain as "-e --explain",
+  problems as "-p --problems"
 }
 
 table exit_code(overall: Verdict) -> u8 {
@@ -178,11 +180,16 @@ fn explain(bad: BadRecord, source: Str) -> Failure {
   Failure { message: "{source}: byte {bad.offset}: {reason}", code }
 }
 
-fn print_report(sections: [Section], explains: Bool) {
-  claim if succeeds { io.printed() == report.written(sections, explains) }
+fn print_report(sections: [Section], explains: Bool, only_problems: Bool) {
+  claim if succeeds {
+    io.printed() == report.written(sections, explains, only_problems)
+  }
 
   io.with_stdout(add => {
-    for section in sections { add("{section.text()}\n") }
+    for section in sections {
+      if not only_problems or section.needs_attention() { add("{section.text()}\n") }
+    }
+
     add(report.ending(sections, explains))
   })
 }
@@ -191,18 +198,19 @@ fn run(options: Options) -> Verdict {
   goals = read_targets(options.targets)
   extras = Extras { buckets: options.buckets, explanations: options.explain }
   sections = report.sections(read_fleet(options.files), goals, extras)
-  print_report(sections, options.explain)
+  print_report(sections, options.explain, options.problems)
   report.overall(sections)
 }
 
 fn main() -> u8 {
   // What's printed is a true report on the files that the command line names.
-  claim before print_report(sections, explains) {
+  claim before print_report(sections, explains, only_problems) {
     any cli.read<Options>(_, _, _, _, _) returned options {
       any read_targets(file) returned goals {
         any read_fleet(files) returned all {
           identical((file, files), (options.targets, options.files))
             and explains == options.explain
+            and only_problems == options.problems
             and is_report_of(sections, all.records, goals)
             and report.is_explained_as_asked(sections, all.records, explains)
         }

@@ -274,7 +274,11 @@ test "the report is a plain model's, however the records are ordered and split" 
   var rng = random.new(seed)
   var records = List.filled_by(rng.below(13), _ => random_record(edit rng))
   lines = List.filled_by(rng.below(8), _ => random_line(edit rng))
-  flags = Flags { lists_buckets: rng.below(2) == 1, explains: rng.below(2) == 1 }
+  flags = Flags {
+    lists_buckets: rng.below(2) == 1,
+    explains: rng.below(2) == 1,
+    only_problems: rng.below(2) == 1,
+  }
 
   input = records.join([])
   (stdout, code) = model.report(OldCodec.decode(input), lines, flags)
@@ -285,6 +289,7 @@ test "the report is a plain model's, however the records are ordered and split" 
   var options = "-t goals"
   if flags.lists_buckets { options.add(" -b") }
   if flags.explains { options.add(" -e") }
+  if flags.only_problems { options.add(" -p") }
   with_tool(() => {
     write_file("goals", lines.map(line => line.text()).join(""))
     write_file("first", records[..cut].join([]))
@@ -668,5 +673,34 @@ test "a saturated counter leaves open the ends that it could move" with scenario
       """
 
     expect run_command("-e -t targets", input) == CommandResult { exit_code: 1, stdout }
+  })
+}
+
+test "the help lists --problems" with scenarios {
+  with_tool(() => {
+    expect run_command("--help").stdout.contains("-p, --problems")
+  })
+}
+
+test "--problems still flags a saturated counter of a function that met its targets"
+    with scenarios {
+  input = packed("busy", 1, 1000, 65_535) + packed("nearly", 1, 1000, 65_534)
+  with_tool(() => {
+    write_file("targets", "* p99 100ms\n")
+    stdout = """
+      busy: met
+        requests   at least 65,535
+        p50        1ms to 1.999ms
+        p90        1ms to 1.999ms
+        p99        1ms to 1.999ms
+        p99.9      1ms to 1.999ms
+        target     p99 within 100ms: met
+        SATURATED  a counter for 1ms to 1.999ms hit its limit
+
+      2 met, 0 missed, 0 can't be judged
+
+      """
+
+    expect run_command("-p -t targets", input) == CommandResult { stdout }
   })
 }

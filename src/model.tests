@@ -8,7 +8,7 @@ pub data TargetLine { function: Text, per_mille: Int, limit: Int }
 
 pub fn TargetLine.text(self) -> Text { "{@function} {percentile_name(@per_mille)} {@limit}us\n" }
 
-pub data Flags { lists_buckets: Bool, explains: Bool }
+pub data Flags { lists_buckets: Bool, explains: Bool, only_problems: Bool }
 
 // Returns what's printed, and the exit code.
 pub fn report(records: [OldRecord], lines: [TargetLine], flags: Flags) -> (Text, u8) {
@@ -19,7 +19,12 @@ pub fn report(records: [OldRecord], lines: [TargetLine], flags: Flags) -> (Text,
     owner: Str = if lines.any(line => line.function == function) { function } else { "*" }
     own_lines = lines.filter(line => line.function == owner)
     verdict = worst(own_lines.map(line => verdict_on(counters, line)))
-    text.add("{function}: {verdict}\n{rows(counters, own_lines, flags)}\n")
+    is_left_out =
+      flags.only_problems and verdict == "met" and counters.all(one => not one.is_at_limit)
+    if not is_left_out {
+      text.add("{function}: {verdict}\n{rows(counters, own_lines, flags)}\n")
+    }
+
     verdicts.push(verdict)
     for line in own_lines { causes.append(causes_of_doubt(counters, line)) }
   }

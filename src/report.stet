@@ -156,6 +156,12 @@ pub fn overall(made: [Section]) -> Verdict {
   verdict.overall(made.map(section => section.verdict))
 }
 
+// A saturated counter must always be flagged, and only its function's section does that. So it
+// needs attention even if the targets were met.
+pub fn Section.needs_attention(self) -> Bool {
+  @verdict != :met or @rows.any(row => row is :saturated(_))
+}
+
 type Cause = generation(Generation) | saturation
 
 fn Row.is_in_doubt_by(self, cause: Cause) -> Bool {

@@ -1,9 +1,10 @@
 // Puts a report into words.
 part of report
 
-// Every section, each with a blank line after it, and then the summary.
-pub spec fn written(all: [Section], explains: Bool) -> [u8] {
-  all.flat_map(section => section.written() + "\n".bytes) + written_ending(all, explains)
+// The sections that are listed, each with a blank line after it, and then the summary of them all.
+pub spec fn written(all: [Section], explains: Bool, only_problems: Bool) -> [u8] {
+  listed = all.filter(section => not only_problems or section.needs_attention())
+  listed.flat_map(section => section.written() + "\n".bytes) + written_ending(all, explains)
 }
 
 spec fn written_ending(all: [Section], explains: Bool) -> [u8] {
