@@ -704,3 +704,195 @@ test "--problems still flags a saturated counter of a function that met its targ
     expect run_command("-p -t targets", input) == CommandResult { stdout }
   })
 }
+
+// Each has 100 requests. Against p99 100ms, auth and pay meet it, cart misses it and mail can't be
+// judged.
+fn auth_records() -> List<u8> {
+  packed_all("auth", 2, [(5001, 3), (10_001, 38)])
+    + packed_all("auth", 2, [(5001, 27), (10_001, 32)])
+}
+
+fn cart_records() -> List<u8> {
+  concat([
+    packed_all("cart", 2, [(5001, 19), (10_001, 51), (250_001, 5)]),
+    packed_all("cart", 2, [(5001, 1), (10_001, 24)]),
+  ])
+}
+
+fn mail_records() -> List<u8> {
+  packed_all("mail", 1, [(8000, 57), (64_000, 38)])
+    + packed_all("mail", 1, [(8000, 3), (64_000, 2)])
+}
+
+fn pay_records() -> List<u8> {
+  concat([
+    packed_all("pay", 2, [(5001, 16), (10_001, 59)]),
+    packed_all("pay", 2, [(5001, 4), (10_001, 20), (250_001, 1)]),
+  ])
+}
+
+test "--problems lists the functions that didn't meet their targets, and counts them all"
+    with scenarios {
+  with_tool(() => {
+    write_file("targets", "* p99 100ms\n")
+    write_file("day.lh", concat([auth_records(), cart_records(), mail_records(), pay_records()]))
+    stdout = """
+      cart: missed
+        requests   100
+        p50        10.001ms to 25ms
+        p90        10.001ms to 25ms
+        p99        250.001ms to 500ms
+        p99.9      250.001ms to 500ms
+        target     p99 within 100ms: missed
+
+      mail: can't be judged
+        requests   100
+        p50        8ms to 15.999ms
+        p90        64ms to 127.999ms
+        p99        64ms to 127.999ms
+        p99.9      64ms to 127.999ms
+        target     p99 within 100ms: can't be judged
+
+      2 met, 1 missed, 1 can't be judged
+
+      """
+
+    expect run_command("--problems --targets targets day.lh")
+      == CommandResult { exit_code: 1, stdout }
+  })
+}
+
+test "with no problems, the output starts with the summary" with scenarios {
+  input = auth_records() + pay_records()
+  with_tool(() => {
+    write_file("targets", "* p99 100ms\n")
+    summary = "2 met, 0 missed, 0 can't be judged\n"
+    expect run_command("-p -t targets", input) == CommandResult { stdout: summary }
+
+    doubts =
+      "targets in doubt: 0 by generation 1, 0 by generation 2, 0 by generation 3, 0 by saturation\n"
+    expect run_command("-p --explain --problems -t targets", input)
+      == CommandResult { stdout: summary + doubts }
+  })
+}
+
+test "--problems lists a section whole, with the targets that were met" with scenarios {
+  with_tool(() => {
+    write_file("targets", "auth p50 25ms\nauth p99 100ms\ncart p50 25ms\ncart p99 100ms\n")
+    write_file("day.lh", concat([auth_records(), cart_records(), pay_records()]))
+    stdout = """
+      cart: missed
+        requests   100
+        p50        10.001ms to 25ms
+        p90        10.001ms to 25ms
+        p99        250.001ms to 500ms
+        p99.9      250.001ms to 500ms
+        target     p50 within 25ms: met
+        target     p99 within 100ms: missed
+
+      pay: can't be judged
+        requests   100
+        p50        10.001ms to 25ms
+        p90        10.001ms to 25ms
+        p99        10.001ms to 25ms
+        p99.9      250.001ms to 500ms
+        target     none
+
+      1 met, 1 missed, 1 can't be judged
+
+      """
+
+    expect run_command("-p -t targets day.lh") == CommandResult { exit_code: 1, stdout }
+  })
+}
+
+test "--problems lists a function with no records, and one with no target" with scenarios {
+  input = concat([
+    auth_records(),
+    packed_all("new", 2, [(5001, 10), (10_001, 9)]),
+    packed_all("new", 2, [(5001, 10), (10_001, 21)]),
+  ])
+
+  with_tool(() => {
+    write_file("targets", "auth p99 100ms\ngone p99 100ms\n")
+    write_file("day.lh", input)
+    stdout = """
+      gone: can't be judged
+        requests   0
+        target     p99 within 100ms: can't be judged
+
+      new: can't be judged
+        requests   50
+        p50        10.001ms to 25ms
+        p90        10.001ms to 25ms
+        p99        10.001ms to 25ms
+        p99.9      10.001ms to 25ms
+        target     none
+
+      1 met, 0 missed, 2 can't be judged
+
+      """
+
+    expect run_command("-p -t targets day.lh") == CommandResult { exit_code: 3, stdout }
+  })
+}
+
+test "--buckets and --explain add their rows to the sections that --problems lists" with scenarios {
+  with_tool(() => {
+    write_file("targets", "* p99 100ms\n")
+    write_file("day.lh", concat([auth_records(), mail_records(), pay_records()]))
+    stdout = """
+      mail: can't be judged
+        requests   100
+        p50        8ms to 15.999ms
+        p90        64ms to 127.999ms
+        p99        64ms to 127.999ms
+        p99.9      64ms to 127.999ms
+        bucket     8ms to 15.999ms: 60
+        bucket     64ms to 127.999ms: 40
+        target     p99 within 100ms: can't be judged
+          slow     0 to 40
+          allowed  1
+          left     -39 to 1
+          within   60% to 100%
+          doubt    64ms to 127.999ms: 40 (generation 1)
+
+      2 met, 0 missed, 1 can't be judged
+      targets in doubt: 1 by generation 1, 0 by generation 2, 0 by generation 3, 0 by saturation
+
+      """
+
+    expect run_command("-p -b -e -t targets day.lh") == CommandResult { exit_code: 3, stdout }
+  })
+}
+
+test "--problems still checks the records of a function that it would leave out" with scenarios {
+  input = concat([auth_records(), pay_records(), auth_records()])
+  with_tool(() => {
+    write_file("targets", "* p99 100ms\n")
+    write_file("day.lh", input[..input.size - 2])
+    expect run_command("-p -t targets day.lh")
+      == refusal(2, "day.lh: byte 87: the record is cut short")
+  })
+}
+
+fn is_left_out_by_problems(section: Str) -> Bool {
+  section.cut('\n').0.ends_with(": met") and not section.contains("SATURATED")
+}
+
+test "--problems only removes whole sections, even if the input is damaged" (seed: u64)
+    with scenarios {
+  var rng = random.new(seed)
+  var input = List.filled_by(rng.below(13), _ => random_record(edit rng)).join([])
+  if rng.below(4) == 0 { input.truncate(rng.below(input.size + 1)) }
+  lines = List.filled_by(rng.below(8), _ => random_line(edit rng))
+  options =
+    pick(edit rng, ["-t goals", "-t goals -b", "-t goals -e", "-t goals -b -e", "", "-t gone"])
+  with_tool(() => {
+    write_file("goals", lines.map(line => line.text()).join(""))
+    whole = run_command(options, input)
+    kept = whole.stdout.split_text("\n\n").filter(section => not is_left_out_by_problems(section))
+    expect run_command("--problems {options}", input)
+      == CommandResult { ..whole, stdout: kept.join("\n\n") }
+  })
+}

@@ -75,6 +75,16 @@ grep -v -e '^    ' -e '^targets in doubt: ' explained | cmp plain -
 tac timings | ./histpack | expect_exit 1 --explain --targets several.txt
 cmp explained out
 
+# --problems only removes the sections of the functions that were met, unless they're saturated.
+printf '* p50 50ms\nbusy p50 1h\n' > mixed.txt
+echo 'busy 1 1ms*70000' | ./histpack > busy.lh
+expect_exit 1 --buckets --explain --targets mixed.txt forward.lh busy.lh
+awk -v RS= '!/^[^\n]*: met\n/ || /SATURATED/ { printf "%s%s\n", gap, $0; gap = "\n" }' out > problems
+[ "$(grep -c '^[^ ]*: met$' out)" -gt 1 ] || { echo "there's nothing to leave out"; exit 1; }
+expect_exit 1 --problems --buckets --explain --targets mixed.txt forward.lh busy.lh
+cmp problems out
+[ "$(grep '^[^ ]*: met$' out)" = 'busy: met' ] || { echo "busy wasn't the only one met"; exit 1; }
+
 # One stray byte at the end is enough to withhold the report.
 printf L >> forward.lh
 expect_exit 2 forward.lh
