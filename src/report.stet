@@ -159,6 +159,13 @@ pub fn overall(made: [Section]) -> Verdict {
 // A saturated counter must always be flagged, and only its function's section does that. So it
 // needs attention even if the targets were met.
 pub fn Section.needs_attention(self) -> Bool {
+  claim every buckets: List<Bucket>, goals: List<Target> {
+    if @describes(buckets, goals) {
+      result
+        == (verdict_on_all(buckets, goals) != :met or any bucket in buckets { bucket.is_saturated })
+    }
+  }
+
   @verdict != :met or @rows.any(row => row is :saturated(_))
 }
 
@@ -194,6 +201,24 @@ pub proof fn all_met_hides_no_miss(all: Fleet, goals: Targets, function: Text, t
       target.percent,
       target.limit,
     )
+  }
+}
+
+// Nothing is lost by not reading a section that needs no attention. Its function has requests and
+// targets, kept each target wherever the requests fell, and has no counter that hit its limit.
+pub proof fn leaving_out_hides_nothing(
+  section: Section,
+  buckets: [Bucket],
+  goals: [Target],
+  times: [List<Int>],
+) {
+  require section.describes(buckets, goals), not section.needs_attention()
+  require percentile.could_have_happened(times, buckets)
+
+  claim total(buckets) > 0 and not goals.is_empty()
+  claim every bucket in buckets { not bucket.is_saturated }
+  claim every target in goals { percentile.holds(times, target.percent, target.limit) } by {
+    percentile.truth_is_between(times, buckets, target.percent, target.limit)
   }
 }
 

@@ -3,8 +3,15 @@ part of report
 
 // The sections that are listed, each with a blank line after it, and then the summary of them all.
 pub spec fn written(all: [Section], explains: Bool, only_problems: Bool) -> [u8] {
-  listed = all.filter(section => not only_problems or section.needs_attention())
-  listed.flat_map(section => section.written() + "\n".bytes) + written_ending(all, explains)
+  listed = all.flat_map(section => {
+    if only_problems and not section.needs_attention() {
+      []
+    } else {
+      section.written() + "\n".bytes
+    }
+  })
+
+  listed + written_ending(all, explains)
 }
 
 spec fn written_ending(all: [Section], explains: Bool) -> [u8] {
