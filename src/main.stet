@@ -218,6 +218,20 @@ fn main() -> u8 {
     }
   }
 
+  // The sections are made in the same way with or without --problems.
+  claim before print_report(sections, _, _) {
+    any cli.read<Options>(_, _, _, _, _) returned options {
+      any read_targets(_) returned goals {
+        any read_fleet(_) returned all {
+          sections == report.sections(all, goals, Extras {
+            buckets: options.buckets,
+            explanations: options.explain,
+          })
+        }
+      }
+    }
+  }
+
   claim print_report.calls.size <= 1 and read_fleet.calls.size <= 1 and read_targets.calls.size <= 1
   claim never uses Stdout except [print_report, cli.read, cli.report]
 
