@@ -41,6 +41,15 @@ A line of the targets file, such as `checkout p99 250ms`, means that at least 99
 
 A million records take five to ten seconds. Memory grows with the number of functions and not of records, and is about 50 MB for 10,000 functions.
 
+## Listing only the problems
+`--problems`, or `-p`, leaves out the section of each function that met its targets. A function that missed a target or can't be judged is still listed, whole and in the usual order. **So is one that met its targets but has a saturated counter,** since such a counter is always flagged.
+
+The summary and the line `targets in doubt` still count every function, and the exit code is the same. If no section is left, the output starts with the summary:
+
+    2 met, 0 missed, 0 can't be judged
+
+`--buckets` and `--explain` add their rows to the sections that are listed.
+
 ## Explaining a verdict
 `--explain`, or `-e`, adds rows under each target of a function that has requests:
 
@@ -77,7 +86,8 @@ The proofs cover the way from the files to the printed report and the exit code.
 - **The report** has one section for each function that has a record or a line of its own. It gives the function's exact count, the bounds of its percentiles if it has requests, and each target's own verdict. A function is called met exactly when it has targets and met them all, and missed exactly when it missed one.
 - **Saturation.** A decoded counter is marked as saturated exactly when it's at its generation's limit. Each marked counter has a SATURATED row, and there's no other. The count says "at least" exactly when there's one.
 - **Explanations.** With `--explain`, each target of a function that has requests is explained, and otherwise none is. The true value is never outside a range, and no range could be narrower, given the rounding of shares. A target is met exactly when `left` can't be negative, and missed exactly when it must be. Its doubts are just the layouts' buckets that have requests and cover both slow times and others, with their exact counts. The other rows and the exit code don't depend on the option. Putting a range or a doubt into words is only tested.
-- **Printing.** Every row of every section is printed, and then a summary with the right tallies, and with `--explain` the tallies of targets in doubt. The number of requests and the percentiles' bounds are printed without rounding, and a target's line ends with its verdict.
+- **Printing.** Every row of every section that's listed is printed, and then a summary with the right tallies, and with `--explain` the tallies of targets in doubt. The number of requests and the percentiles' bounds are printed without rounding, and a target's line ends with its verdict.
+- **What's listed.** Without `--problems`, every section is. With it, a section is left out exactly when its function met all of its targets and has no saturated counter. So a function that's left out has requests and targets, and kept each target wherever the requests fell. The sections that are listed, their order, the tallies and the report's exit code don't depend on the option.
 - **The exit code.** After a report, it's 0 exactly when there are functions and each met all of its targets, 1 exactly when one missed a target, and otherwise 3. If a valid command line asks for a report and it wasn't printed in full, the program returns 2 or 4.
 
 ## What's checked at run time
@@ -94,6 +104,6 @@ The whole output and the exit code are compared with a plain model's (src/model.
 - Which percentiles are always shown, the order of a section's rows, and that none is repeated.
 - The words for a verdict, a percentile's name and a target's goal. For `--buckets`, its wording and that it leaves out no bucket.
 - For `--explain`, the words and numbers as they're written in its rows, the order of the doubts and that none is repeated, and which causes a target is counted under. A doubt's generation is found from its bucket's times, and that every decoded bucket is in just one layout is tested too.
-- That `--explain` changes no error.
+- That `--explain` and `--problems` change no error.
 - The command line, refusing a file that's named twice, the error messages, and which errors give 2 and which 4.
 - All of the Go code.
