@@ -77,18 +77,24 @@ One more line follows the summary:
 Each target that can't be judged counts once for each generation among its `doubt` rows, and once for saturation if its function has a saturated counter.
 
 ## What's proved
-The proofs cover the way from the files to the printed report and the exit code. They take as given what one record decodes to, where a line of the targets file ends and what it says, which are only tested. They rely on the claims of Stet's own libraries, and say nothing of a run that panics, runs out of memory or is ended by a closed pipe.
+The proofs cover the way from the files to the printed report and the exit code, with these gaps:
 
-- **Reading.** If there's a report, each record of each named file, or else of standard input, was merged exactly once, and no byte was left over. That holds as long as no file changes while it's read.
+- Decoding a record, and reading a line of the targets file, are only tested. The proofs start from what those give.
+- They assume that no file is changed, replaced or renamed during the run. The program's check for that is only tested, and misses some changes, which REVIEWS.md lists.
+- They rely on the claims of Stet's own libraries, and say nothing of a run that crashes, runs out of memory, or is ended by a signal or a closed pipe.
+
+Within those limits, these rules are proved:
+
+- **Reading.** If there's a report, each record of each named file, or else of standard input, was merged exactly once, and no byte was left over.
 - **Merging** keeps the exact number of requests, in all and in each bucket. A record only counts toward its own function. The same records in any order give the same buckets and the same report.
 - **Targets.** A function is judged on all of its own lines in the targets file, or if it has none, on all those for `*`, and on no others.
-- **Bounds and verdicts.** Wherever the requests fell within the decoded buckets, and however many a saturated counter missed, the true percentile is within the bounds, a target that's judged met holds, and one that's judged missed doesn't. If there are requests, a target is judged whenever its best and worst cases agree.
-- **The report** has one section for each function that has a record or a line of its own. It gives the function's exact count, the bounds of its percentiles if it has requests, and each target's own verdict. A function is called met exactly when it has targets and met them all, and missed exactly when it missed one.
-- **Saturation.** A decoded counter is marked as saturated exactly when it's at its generation's limit. Each marked counter has a SATURATED row, and there's no other. The count says "at least" exactly when there's one.
-- **Explanations.** With `--explain`, each target of a function that has requests is explained, and otherwise none is. The true value is never outside a range, and no range could be narrower, given the rounding of shares. A target is met exactly when `left` can't be negative, and missed exactly when it must be. Its doubts are just the layouts' buckets that have requests and cover both slow times and others, with their exact counts. The other rows and the exit code don't depend on the option. Putting a range or a doubt into words is only tested.
-- **Printing.** Every row of every section that's listed is printed, and then a summary with the right tallies, and with `--explain` the tallies of targets in doubt. The number of requests and the percentiles' bounds are printed without rounding, and a target's line ends with its verdict.
-- **What's listed.** Without `--problems`, every section is. With it, a section is left out exactly when its function met all of its targets and has no saturated counter. So a function that's left out has requests and targets, and kept each target wherever the requests fell. The sections that are listed, their order, the tallies and the report's exit code don't depend on the option.
-- **The exit code.** After a report, it's 0 exactly when there are functions and each met all of its targets, 1 exactly when one missed a target, and otherwise 3. If a valid command line asks for a report and it wasn't printed in full, the program returns 2 or 4.
+- **Bounds and verdicts.** The true percentile is within its bounds, a target that's judged met holds, and one that's judged missed doesn't. That's so wherever the requests fell within their buckets, and however many a saturated counter missed. If there are requests, a target is judged whenever its best and worst cases agree.
+- **The report** has one section for each function that has a record or is named in the targets file. It gives the function's exact count, the bounds of its percentiles if it has requests, and each target's verdict. A function is called met exactly when it has targets and met them all, and missed exactly when it missed one.
+- **Saturation.** A decoded counter is called saturated exactly when it's at its generation's limit. A bucket has a SATURATED row exactly when one of its counters is saturated, and the function's count says "at least" exactly when it has such a row.
+- **Explanations.** `--explain` explains each target of a function that has requests, and changes neither the other rows nor the exit code. The true value is never outside a range, and no range could be narrower, except for the rounding of shares. A target is met exactly when `left` can't be negative, and missed exactly when it must be. Its doubts are just the buckets that have requests and cover both slow times and others, with their exact counts.
+- **What's listed.** Without `--problems`, every section is. With it, a section is left out exactly when its function met all of its targets and has no saturated counter. So a function that's left out has requests and targets, and kept each target wherever the requests fell. The option doesn't change the remaining sections, their order, the tallies or the report's exit code.
+- **Printing.** Each listed section is printed with its exact number of requests, its unrounded bounds, each target's verdict and its SATURATED rows. The summary follows, with the right tallies. For the rows that `--buckets` and `--explain` add, the values are proved, but printing them is only tested. So is the counting in the line `targets in doubt`.
+- **The exit code.** After a report, it's 0 exactly when there are functions and each met all of its targets, 1 exactly when one missed a target, and otherwise 3. If a valid command line asks for a report and it isn't printed in full, the exit code is 2 or 4.
 
 ## What's checked at run time
 The old decoder has to read the same name, counts, bucket ends and saturation from every record. It's proved that no record is merged without passing that check. A whole record that the new decoder refuses is put to the old one too, and is only called damaged if both refuse it. Input that's cut short or doesn't start with `LH` is refused without asking.
@@ -98,11 +104,11 @@ The whole output and the exit code are compared with a plain model's (src/model.
 
 - That valid input gets a report. A program that refused everything would keep the rules above.
 - That decoding a record, the layouts and the counters' limits follow FORMAT.md. They're compared with the Go code, on valid and damaged records.
-- Reading the name, the percentile and the time from a line of the targets file, and that a comment can't hide the next line.
-- That rotating the files during a run doesn't give a report that mixes the old ones with the new.
+- Splitting the targets file into lines, reading the name, the percentile and the time from each, and that a comment can't hide the next line.
+- That a run is refused if its files are rotated, replaced or shortened meanwhile. This can fail, as REVIEWS.md shows, and the report then mixes the old files with the new.
 - That a percentile's bounds can't be narrowed, by trying every placement of a few requests.
 - Which percentiles are always shown, the order of a section's rows, and that none is repeated.
-- The words for a verdict, a percentile's name and a target's goal. For `--buckets`, its wording and that it leaves out no bucket.
+- The words for a verdict, a percentile's name and a target's goal. For `--buckets`, the words and numbers as they're written, and that it leaves out no bucket.
 - For `--explain`, the words and numbers as they're written in its rows, the order of the doubts and that none is repeated, and which causes a target is counted under. A doubt's generation is found from its bucket's times, and that every decoded bucket is in just one layout is tested too.
 - That `--explain` and `--problems` change no error.
 - The command line, refusing a file that's named twice, the error messages, and which errors give 2 and which 4.
