@@ -1,7 +1,8 @@
+import file_details
 import glue
 import random
 import sim
-import server/scenarios { CommandResult, run_command, write_file }
+import server/scenarios { CommandResult, run_command, start_command, write_file }
 import ./helpers { framed }
 import ./layout { Generation }
 import ./model { Flags, TargetLine }
@@ -147,7 +148,15 @@ test "a log that's rotated during a run isn't counted twice" with scenarios {
   })
 }
 
-type LogChange = append | rotate | copy_and_empty | replace | remove
+type LogChange =
+  | append
+  | rotate
+  | copy_and_empty
+  | join_and_empty
+  | join_and_remove
+  | make_again
+  | replace
+  | remove
 
 fn change_logs(change: LogChange, newest: [u8]) {
   match change {
@@ -164,6 +173,18 @@ fn change_logs(change: LogChange, newest: [u8]) {
       older.write_at(0, io.read("log"))
       current.resize(0)
     }
+    :join_and_empty => {
+      append("log.1", io.read("log"))
+      io.open_to_write("log").resize(0)
+    }
+    :join_and_remove => {
+      append("log.1", io.read("log"))
+      io.remove("log")
+    }
+    :make_again => for name in ["log", "log.1"] {
+      scenarios.remove_file(name)
+      write_file(name, newest)
+    }
     :replace => io.save("log", newest)
     :remove => io.remove("log.1")
   }
@@ -173,7 +194,7 @@ test "a report is of the files as they were before a change or after it, and nev
     with scenarios {
   change = each(LogChange.all)
   command = each("log log.1", "log.1 log")
-  operation = each(1..=20)
+  operation = each(1..=32)
   newest = packed("f", 1, 50_000, 3000)
   with_tool(() => {
     write_file("log", packed("f", 1, 1000, 100))
@@ -186,7 +207,7 @@ test "a report is of the files as they were before a change or after it, and nev
       _ => change_logs(change, newest),
     )
 
-    if operation == 20 { expect changed is none }  // So no operation was left out.
+    if operation == 32 { expect changed is none }  // So no operation was left out.
 
     if during.exit_code == 2 {
       // A file that the platform is still adding to has to get its report.
@@ -194,6 +215,113 @@ test "a report is of the files as they were before a change or after it, and nev
     } else {
       expect during == earlier or during == run_command(command)
     }
+  })
+}
+
+table Log | path: Path {
+  a       | "a"
+  b       | "b"
+  linked  | "cur/c"
+}
+
+// What other jobs do to files.
+type Change =
+  | append(Log)
+  | join(from: Log, to: Log)
+  | swap(Log, Log)
+  | replace(Log)
+  | rewrite(Log)
+  | empty(Log)
+  | remove(Log)
+  | switch_link
+
+// Each file has its own count, so a report's total shows which were read.
+fn write_logs() {
+  for at, name in ["first", "a", "b", "v1/c", "v2/c"] {
+    write_file(name, packed("f", 1, 1000, u64(4).pow(at)))
+  }
+
+  file_details.make_symlink("v1", "cur")
+  file_details.make_symlink("v2", "next")
+}
+
+fn append(path: Path, contents: [u8]) { file_details.append(path, contents, 0o644) }
+
+// A change to a file that has been removed does nothing.
+fn make(change: Change) {
+  newest = packed("f", 1, 50_000, 3000)
+  match change {
+    :append(log) => append(log.path, newest)
+    :join(from, to) => append(to.path, io.read(from.path))
+    :swap(one, other) => { _ = io.swap(one.path, other.path) }
+    :replace(log) => io.save(log.path, newest)
+    :rewrite(log) => io.open_to_write(log.path).write_at(0, newest)
+    :empty(log) => io.open_to_write(log.path).resize(0)
+    :remove(log) => io.remove(log.path)
+    :switch_link => { _ = io.swap("cur", "next") }
+  } catch io.Error { reason: :missing, .. } {}
+}
+
+fn is_refusal_of_a_log(outcome: CommandResult) -> Bool {
+  named = outcome.stderr.trim_prefix("latency: ").cut(':').0.trim_chars("\"")
+  outcome.exit_code == 2 and outcome.stdout == "" and named is "a" | "b" | "cur/c"
+}
+
+// The gates are empty files. A run is held at one by stalling the disk there.
+const gated_logs = "first gate0 a gate1 b gate2 cur/c gate3"
+
+fn hold_at_gate(turn: Int) {
+  scenarios.set_disk_fault(:stalled("gate{turn % 4}"), optional: true)
+  scenarios.wait(1s)
+}
+
+// Calls `meanwhile` with 0 once the first record has been read, and with 1, 2 and 3 after each log.
+fn run_with_gates(meanwhile: fn(Int)) -> CommandResult {
+  decoded = OldCodec.decode.calls.size
+  hold_at_gate(0)
+  tool = start_command(gated_logs)
+  scenarios.wait(1s)
+
+  var turn = 0
+  while OldCodec.decode.calls.size == decoded and tool.exit_code() is none {
+    turn += 1
+    hold_at_gate(turn)
+  }
+
+  for gate in 0..4 {
+    hold_at_gate(gate)
+    meanwhile(gate)
+  }
+
+  scenarios.set_disk_fault(:ok)
+  exit_code = tool.wait_for_exit(1m) else panic("the run ends")
+  CommandResult { exit_code, stdout: tool.stdout(), stderr: tool.stderr() }
+}
+
+type Gate = Int where 0 <= it < 4
+
+test "a report is of the files as the run found them, whatever is done to them later" (
+  changes: List<(Gate, Change)>,
+  undoes_swaps: Bool,
+) with scenarios {
+  with_tool(() => {
+    write_logs()
+    for gate in 0..4 { write_file("gate{gate}", "") }
+    at_start = run_command(gated_logs)
+    during = run_with_gates(gate => {
+      for (at, change) in changes {
+        if at == gate { make(change) }
+      }
+
+      if gate == 3 and undoes_swaps {
+        for (_, change) in reverse changes.sorted_by(((at, _)) => at) {
+          if change is :swap(_, _) | :switch_link { make(change) }
+        }
+      }
+    })
+
+    only_grew = changes.all(((_, change)) => change is :append(_) | :join(_, _))
+    expect during == at_start or (is_refusal_of_a_log(during) and not only_grew)
   })
 }
 
