@@ -1,7 +1,7 @@
 # Notes
 
 ## Open questions
-- Should `--problems` leave out a function that met its targets but has a saturated counter? Its ticket leaves out every function that met its targets, but SPEC.md says that such a counter is always flagged (rule 5), and the only flag is in the function's section. So for now that section is still listed, whole, and the function still counts as met.
+None.
 
 ## Rules that must always hold
 1. Merging never loses or invents a request.
@@ -15,6 +15,9 @@
 9. `--explain` only adds lines, and they're the same for the same records in any order. Every other line, error and exit code is as it is without it.
 10. A function that missed a target or can't be judged is never left out.
 11. `--problems` only removes whole sections. Each section that's listed, the summary, the line `targets in doubt`, the errors and the exit code are as they are without it.
+12. Within README.md's limits, a report counts each record that the files held when the run began exactly once, and no others.
+13. A file that only gains whole records gets its report, within those limits too.
+14. A record that stays damaged or cut short always stops the run.
 
 ## Other rules
 - The format in FORMAT.md is fixed, and gains no record ids or end marker.
@@ -33,5 +36,6 @@
 - A damaged or disputed record stops the run, with its file and byte offset and no report. So does a function with more than 2⁶³ − 1 requests.
 - `--targets` is refused if it's given twice, so that a second targets file can't silently replace the first. Repeating `--buckets`, `--explain` or `--problems` changes nothing.
 - A file that's named twice is refused, even under another name.
-- If a named file has been replaced or is shorter by the time that all are read, as when logs are rotated, there's no report. Records that are appended after a file is opened are left for the next run.
+- Empty files and copies get no warning.
+- Every file of records is looked up, and each but a pipe is opened, before any is decoded. So one that's missing or can't be opened is reported ahead of another's damage.
 - The Go command histpack holds its records until all of its input is read, and writes none if a line is wrong. A full disk or a kill can still cut its output short.

@@ -25,7 +25,7 @@ Over 99% of the counted requests were fast, but a slow bucket's counter stopped,
 
 Name any number of files, or none to read standard input. `--buckets` also lists the merged counts.
 
-**Check that the files are the right ones, and whole.** The format has no record ids or end marker. So a copied file counts twice, and one that's empty, cut between records or rewritten in place can look complete. Any of these can turn a miss into exit code 0.
+**Check that the files are the right ones, and whole.** The format has no record ids or end marker. So a copied file counts twice, and one that's empty, cut between records or half rewritten when the run begins can look complete. Any of these can turn a miss into exit code 0.
 
 A line of the targets file, such as `checkout p99 250ms`, means that at least 99% of checkout's requests take 250 ms or less. A function may have several lines, and has to meet them all. `*` stands for each function with no line of its own, and `#` starts a comment.
 
@@ -33,13 +33,24 @@ A line of the targets file, such as `checkout p99 250ms`, means that at least 99
 |-|-|
 | 0 | Every function met its targets |
 | 1 | A function missed a target |
-| 2 | The arguments or the input are wrong, a file was replaced or shortened during the run, or the report couldn't be written |
+| 2 | The arguments or the input are wrong, a file of records was replaced, shortened or rewritten during the run, or the report couldn't be written |
 | 3 | Nothing was missed, but a function can't be judged, or there are no functions |
 | 4 | The two decoders disagree, so there's no report |
 | 101 or 102 | The program or the old decoder crashed, or memory ran out |
 | 141 | Whatever was reading the report stopped early, as `head` does |
 
 A million records take five to ten seconds. Memory grows with the number of functions and not of records, and is about 50 MB for 10,000 functions.
+
+## Files that change during a run
+A report counts the records that the named files held when the run began. Anything that's appended later is left for the next run. The targets file is read once, just before that moment, and later changes to it are ignored.
+
+**A file may grow, but it has to keep the bytes that it had.** The program first notes each file's identity and size, and then takes a checksum of that many bytes. When a file's turn comes, it reads just those. If the file is gone by then, is another file or has other bytes, there's no report, the exit code is 2, and the message names the file. The same goes for one that has been replaced or is shorter by the time that all are read. Removing a file that has been read does no harm.
+
+The rule has these limits:
+
+- **Until a file's checksum is taken, it's judged by its size and its time of change.** That lasts as long as a plain read of the files, which is a small part of the run. A file that's rewritten or made again in that time passes for an append if it keeps its inode and ends up longer. So does one that's rewritten within a tick of the disk's clock after its last change. One that's only touched in that time, as by `chmod`, is refused unless it grows.
+- **A job that's half done when the run begins is counted as it stands.** Between `cat hour >> day` and `rm hour`, both files hold the hour, so it can count twice. The sizes are noted one after another, a few microseconds apart, and an append in that time may or may not count.
+- **Pipes and standard input have no checksum,** and are read to their end.
 
 ## Listing only the problems
 `--problems`, or `-p`, leaves out the section of each function that met its targets. A function that missed a target or can't be judged is still listed, whole and in the usual order. **So is one that met its targets but has a saturated counter,** since such a counter is always flagged.

@@ -1,6 +1,7 @@
 // The merged requests of every function.
 part proofs/fleet
 
+import crc
 import io
 import system
 import ./bucket { Bucket, total }
@@ -84,8 +85,8 @@ pub proof fn order_does_not_matter(a: Fleet, b: Fleet, function: Text) {
 pub type Problem = damaged(Damage) | disputed(Disagreement) | too_many_requests
 pub data BadRecord { offset: Int, problem: Problem }
 
-// Only one record is held at a time, so the input can be any size.
-pub fn Fleet.read(edit self, take input: io.Reader) {
+// Only one record is held at a time, so the input can be any size. Returns its CRC-64.
+pub fn Fleet.read(edit self, take input: io.Reader) -> u64 {
   proved require input.position() == 0 and input.end == system.no_limit
 
   // Each record of the input is merged once, and no byte is left over.
@@ -97,6 +98,7 @@ pub fn Fleet.read(edit self, take input: io.Reader) {
     }
   }
 
+  var checksum: u64 = 0
   while input.fill(record.header_size) > 0 {
     invariant input.name == (old input).name and input.end == system.no_limit
     invariant (old @records).is_prefix_of(@records)
@@ -109,7 +111,7 @@ pub fn Fleet.read(edit self, take input: io.Reader) {
 
     spec earlier = @records[(old @records).size..]
     offset = input.position()
-    @read_record(edit input) catch e {
+    @read_record(edit input, edit checksum) catch e {
       match e {
         Damage(damage) => fail BadRecord { offset, problem: :damaged(damage) }
         Disagreement(how) => fail BadRecord { offset, problem: :disputed(how) }
@@ -135,9 +137,11 @@ pub fn Fleet.read(edit self, take input: io.Reader) {
       prove contents[..offset] + contents[offset..input.position()] == contents[..input.position()]
     }
   }
+
+  checksum
 }
 
-fn Fleet.read_record(edit self, edit input: io.Reader) {
+fn Fleet.read_record(edit self, edit input: io.Reader, edit checksum: u64) {
   proved require input.end == system.no_limit
 
   claim input.name == (old input).name and input.end == (old input).end
@@ -153,5 +157,6 @@ fn Fleet.read_record(edit self, edit input: io.Reader) {
   size = record.packed_size(input.buffered())
   if input.fill(size) < size { fail Damage.truncated }
   @add(cross_check.decode_confirmed(input.buffered()[..size]))
+  checksum = crc.crc64(checksum, input.buffered()[..size])
   input.skip(size)
 }

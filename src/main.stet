@@ -8,6 +8,7 @@ import ./cross_check
 import ./fleet { BadRecord, Fleet }
 import ./record { Record, packs }
 import ./report { Extras, Section, is_report_of }
+import ./snapshot { Changed, Snapshot }
 import ./targets { Targets }
 import ./verdict { Verdict }
 
@@ -97,17 +98,17 @@ fn read_fleet(files: [cli.File]) -> Fleet {
 
   var all = Fleet.new()
   if files.is_empty() {
-    read_records(edit all, io.stdin())
+    _ = read_records(edit all, io.stdin())
     return all
   }
 
-  at_start = files.map(file => io.stat(file.path()) else fail io.error(file.path(), :missing))
-  refuse_repeats(files, at_start)
+  snapshots = snapshot.take_all(files.map(file => file.path()))
+  refuse_repeats(files, snapshots)
   for at, file in files {
     invariant are_read_from(all.records, files[..at])
 
     spec earlier = all.records
-    read_records(edit all, io.reader(file.path()))
+    read_file(edit all, snapshots[at])
     prove every contents: List<List<u8>> {
       if hold(files[..at + 1], contents) { packs(contents.flat_map(bytes => bytes), all.records) }
     } by {
@@ -122,37 +123,34 @@ fn read_fleet(files: [cli.File]) -> Fleet {
     }
   }
 
-  refuse_changes(files, at_start)
+  for held in snapshots { held.confirm_at_end() }
   all
 }
 
 // A file that's named twice, as by two patterns that overlap, would have its requests counted
 // twice.
-fn refuse_repeats(files: [cli.File], stats: [system.Stat]) {
-  require files.size == stats.size
+fn refuse_repeats(files: [cli.File], snapshots: [Snapshot]) {
+  require files.size == snapshots.size
 
   var seen = Set<(Int, Int)>()
-  for at, stat in stats {
-    if not seen.add((stat.device, stat.inode)) {
+  for at, held in snapshots {
+    if not seen.add((held.at_start.device, held.at_start.inode)) {
       fail Failure { message: "{files[at]}: this file was already given" }
     }
   }
 }
 
-// Rotating logs moves records from one name to another, so they may have been read twice or not at
-// all. It does no harm if a file has only grown, or was removed once it had been opened.
-fn refuse_changes(files: [cli.File], at_start: [system.Stat]) {
-  require files.size == at_start.size
-
-  for at, earlier in at_start {
-    now = io.stat(files[at].path()) else continue
-    if not now.is_same_file(earlier) or (now.kind is :file and now.size < earlier.size) {
-      fail Failure { message: "{files[at]}: this file was replaced or shortened during the run" }
-    }
+fn read_file(edit all: Fleet, held: Snapshot) {
+  file = held.open()
+  checksum = read_records(edit all, file.reader(max_bytes: held.size())) catch e {
+    held.confirm_again(file)
+    fail e
   }
+
+  held.confirm(checksum)
 }
 
-fn read_records(edit all: Fleet, take input: io.Reader) {
+fn read_records(edit all: Fleet, take input: io.Reader) -> u64 {
   proved require input.position() == 0 and input.end == system.no_limit
 
   claim (old all).records.is_prefix_of(all.records)
@@ -249,6 +247,7 @@ fn main() -> u8 {
     return match e {
       Failure(failure) =>
         io.report(failure.code, "latency: {system.unquoted_line(failure.message)}")
+      Changed(file) => io.report(exit_trouble, "latency: {system.unquoted_line(file.message())}")
       io.Error(reason) => io.report(exit_trouble, "latency: {reason}")
     }
   }

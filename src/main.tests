@@ -241,6 +241,7 @@ fn write_logs() {
     write_file(name, packed("f", 1, 1000, u64(4).pow(at)))
   }
 
+  for gate in 0..4 { write_file("gate{gate}", "") }
   file_details.make_symlink("v1", "cur")
   file_details.make_symlink("v2", "next")
 }
@@ -306,7 +307,6 @@ test "a report is of the files as the run found them, whatever is done to them l
 ) with scenarios {
   with_tool(() => {
     write_logs()
-    for gate in 0..4 { write_file("gate{gate}", "") }
     at_start = run_command(gated_logs)
     during = run_with_gates(gate => {
       for (at, change) in changes {
@@ -322,6 +322,14 @@ test "a report is of the files as the run found them, whatever is done to them l
 
     only_grew = changes.all(((_, change)) => change is :append(_) | :join(_, _))
     expect during == at_start or (is_refusal_of_a_log(during) and not only_grew)
+  })
+}
+
+test "a file that's rewritten isn't called damaged" with scenarios {
+  with_tool(() => {
+    write_logs()
+    during = run_with_gates(gate => if gate == 0 { io.open_to_write("b").write_at(9, "junk") })
+    expect during == refusal(2, "b: this file was rewritten during the run")
   })
 }
 

@@ -59,4 +59,24 @@ mkdir v1 v2; cp fast v1/a; cp slow v1/b; cp slow v2/a; cp fast v2/b; ln -s v1 cu
 run_while 'cur/a big cur/b big2' 'ln -sfn v2 cur' 'ln -sfn v1 cur'
 is_missed || is_refused 'cur/b: ' || wrong 'a link is switched and switched back'
 
+cp fast a; cp slow b
+run_while 'a big b' 'touch a b; chmod 600 a b'
+is_missed || wrong 'only times and modes are changed'
+
+cp slow day; : > hour
+run_while 'fast big hour day' 'cat fast >> hour; cat fast >> day'
+is_missed || wrong 'an empty file and a full one gain records'
+
+if [ -f /proc/version ]; then
+  run_while 'fast slow /proc/version' :
+  is_refused "/proc/version: byte 0: this isn't" || wrong 'a file with no size is taken for empty'
+fi
+
+# There are more files than can be open at once.
+mkdir many
+for n in $(seq 300); do : > many/$n; done
+ulimit -n 100
+run_while 'fast many/* slow' :
+is_missed || wrong 'many files'
+
 exit $failed
