@@ -59,6 +59,19 @@ mkdir v1 v2; cp fast v1/a; cp slow v1/b; cp slow v2/a; cp fast v2/b; ln -s v1 cu
 run_while 'cur/a big cur/b big2' 'ln -sfn v2 cur' 'ln -sfn v1 cur'
 is_missed || is_refused 'cur/b: ' || wrong 'a link is switched and switched back'
 
+# The run begins while a writer is partway through a record.
+start_live() { { cat fast slow; head -c 20 fast; } > live; }
+
+for files in 'live big' 'big live'; do
+  start_live
+  run_while "$files" 'tail -c +21 fast >> live'
+  is_missed || wrong "a record is finished during a run on $files"
+
+  start_live
+  run_while "$files" 'tail -c +21 fast | head -c 5 >> live'
+  is_refused 'live: byte 78: the record is cut short' || wrong "a record stays cut short in $files"
+done
+
 cp fast a; cp slow b
 run_while 'a big b' 'touch a b; chmod 600 a b'
 is_missed || wrong 'only times and modes are changed'
