@@ -333,6 +333,41 @@ test "a file that's rewritten isn't called damaged" with scenarios {
   })
 }
 
+test "a growing file gets its report exactly if each record that it had begun ends up sound" (
+  seed: u64,
+) with scenarios {
+  var rng = random.new(seed)
+  records = List.filled_by(1 + rng.below(4), _ => random_record(edit rng))
+  edges = List.filled_by(records.size + 1, count => records[..count].sum(one => one.size))
+  var contents = records.join([])
+
+  // The writer may be at any byte when the run begins, and may stop at any later one.
+  start =
+    pick(edit rng, [pick(edit rng, edges), rng.below(contents.size), rng.below(contents.size)])
+  stop = pick(edit rng, [contents.size, start + rng.below(contents.size - start + 1)])
+  counted = edges.filter(edge => edge <= start).max() else panic("the first edge is 0")
+  begun = edges.filter(edge => edge >= start).min() else panic("the last edge is the end")
+  damaged = rng.below(3 * contents.size)
+  if damaged < contents.size { contents[damaged] ^= 1 << rng.below(8) }
+  writes_at = rng.below(4)
+
+  with_tool(() => {
+    write_logs()
+    write_file("b", contents[..counted])
+    of_whole_records = run_command(gated_logs)
+
+    write_file("b", contents[..start])
+    during = run_with_gates(gate => if gate == writes_at { append("b", contents[start..stop]) })
+    if damaged < begun {
+      expect is_refusal_of_a_log(during) and during.stderr.starts_with("latency: b: byte ")
+    } else if stop < begun {
+      expect during == refusal(2, "b: byte {counted}: the record is cut short")
+    } else {
+      expect during == of_whole_records
+    }
+  })
+}
+
 type Requests = List<(Generation, u16)> where it.size > 0
 
 test "a verdict never contradicts the real times" (requests: Requests, limit_ms: u16)
