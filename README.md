@@ -46,11 +46,14 @@ A report counts the records that the named files held when the run began. Anythi
 
 **A file may grow, but it has to keep the bytes that it had.** The program first notes each file's identity and size, and then takes a checksum of that many bytes. When a file's turn comes, it reads just those. If the file is gone by then, is another file or has other bytes, there's no report, the exit code is 2, and the message names the file. The same goes for one that has been replaced or is shorter by the time that all are read. Removing a file that has been read does no harm.
 
-The rule has these limits:
+A last record that was unfinished when the run began is left for the next run too, if it's whole and sound by the time that all are read. Otherwise it's refused like any damage.
 
+These are the limits:
+
+- **A writer that stalls gets a quarter of a second more** once all are read. After that, its record is refused as cut short, even if it's finished later. A file that had an unfinished record also has to be there still.
 - **Until a file's checksum is taken, it's judged by its size and its time of change.** That lasts as long as a plain read of the files, which is a small part of the run. A file that's rewritten or made again in that time passes for an append if it keeps its inode and ends up longer. So does one that's rewritten within a tick of the disk's clock after its last change. One that's only touched in that time, as by `chmod`, is refused unless it grows.
 - **A job that's half done when the run begins is counted as it stands.** Between `cat hour >> day` and `rm hour`, both files hold the hour, so it can count twice. The sizes are noted one after another, a few microseconds apart, and an append in that time may or may not count.
-- **Pipes and standard input have no checksum,** and are read to their end.
+- **Pipes and standard input have no checksum,** and are read to their end. An unfinished record there is always refused, so name a file that's growing, and don't pass it with `<`.
 
 ## Listing only the problems
 `--problems`, or `-p`, leaves out the section of each function that met its targets. A function that missed a target or can't be judged is still listed, whole and in the usual order. **So is one that met its targets but has a saturated counter,** since such a counter is always flagged.

@@ -85,8 +85,8 @@ pub proof fn order_does_not_matter(a: Fleet, b: Fleet, function: Text) {
 pub type Problem = damaged(Damage) | disputed(Disagreement) | too_many_requests
 pub data BadRecord { offset: Int, problem: Problem }
 
-// Only one record is held at a time, so the input can be any size. Returns its CRC-64.
-pub fn Fleet.read(edit self, take input: io.Reader) -> u64 {
+// Merges all of an input that can't be looked at again, so its last record has to be whole.
+pub fn Fleet.read(edit self, take input: io.Reader) {
   proved require input.position() == 0 and input.end == system.no_limit
 
   // Each record of the input is merged once, and no byte is left over.
@@ -98,65 +98,49 @@ pub fn Fleet.read(edit self, take input: io.Reader) -> u64 {
     }
   }
 
-  var checksum: u64 = 0
-  while input.fill(record.header_size) > 0 {
-    invariant input.name == (old input).name and input.end == system.no_limit
-    invariant (old @records).is_prefix_of(@records)
-    invariant every contents: List<u8> {
-      if io.holds(input.name, contents) {
-        input.position() <= contents.size
-          and packs(contents[..input.position()], @records[(old @records).size..])
-      }
-    }
-
-    spec earlier = @records[(old @records).size..]
-    offset = input.position()
-    @read_record(edit input, edit checksum) catch e {
-      match e {
-        Damage(damage) => fail BadRecord { offset, problem: :damaged(damage) }
-        Disagreement(how) => fail BadRecord { offset, problem: :disputed(how) }
-        TooManyRequests(_) => fail BadRecord { offset, problem: :too_many_requests }
-        io.Error(unreadable) => fail unreadable
-      }
-    }
-
-    spec latest = @records[@records.size - 1..]
-    prove @records[(old @records).size..] == earlier + latest
-    prove every contents: List<u8> {
-      if io.holds(input.name, contents) {
-        input.position() <= contents.size and packs(contents[..input.position()], earlier + latest)
-      }
-    } by {
-      prove input.position() <= contents.size
-      record.files_can_be_joined(
-        contents[..offset],
-        earlier,
-        contents[offset..input.position()],
-        latest,
-      )
-      prove contents[..offset] + contents[offset..input.position()] == contents[..input.position()]
-    }
-  }
-
-  checksum
+  _ = @read_whole_records(edit input)
+  if not input.buffered().is_empty() { fail cut_short(input) }
 }
 
-fn Fleet.read_record(edit self, edit input: io.Reader, edit checksum: u64) {
-  proved require input.end == system.no_limit
-
-  claim input.name == (old input).name and input.end == (old input).end
-  claim (old @records).is_prefix_of(@records)
-  claim if succeeds { @records.size == (old @records).size + 1 }
-  claim every contents: List<u8> {
-    if succeeds and io.holds(input.name, contents) {
-      (old input).position() <= input.position() <= contents.size
-        and packs(contents[(old input).position()..input.position()], @records[@records.size - 1..])
+// Leaves an unfinished last record in the input's buffer, and returns the CRC-64 of all of the
+// input. Only one record is held at a time, so the input can be any size.
+pub fn Fleet.read_whole_records(edit self, edit input: io.Reader) -> u64 {
+  var checksum: u64 = 0
+  while next_record(edit input) is some((decoded, size)) {
+    @add(decoded) catch TooManyRequests(_) {
+      fail BadRecord { offset: input.position(), problem: :too_many_requests }
     }
+
+    checksum = crc.crc64(checksum, input.buffered()[..size])
+    input.skip(size)
   }
 
-  size = record.packed_size(input.buffered())
-  if input.fill(size) < size { fail Damage.truncated }
-  @add(cross_check.decode_confirmed(input.buffered()[..size]))
-  checksum = crc.crc64(checksum, input.buffered()[..size])
-  input.skip(size)
+  crc.crc64(checksum, input.buffered())
+}
+
+// Fails unless the input starts with a record that's whole and sound.
+pub fn check_record(take input: io.Reader) {
+  if next_record(edit input) is none { fail cut_short(input) }
+}
+
+fn cut_short(input: io.Reader) -> BadRecord {
+  BadRecord { offset: input.position(), problem: :damaged(:truncated) }
+}
+
+// Returns the next record and its size, and leaves it in the buffer. Returns none if the input ends
+// before the record does.
+fn next_record(edit input: io.Reader) -> (Record, Size)? {
+  offset = input.position()
+  {
+    if input.fill(record.header_size) < record.header_size { return none }
+    size = record.packed_size(input.buffered())
+    if input.fill(size) < size { return none }
+    (cross_check.decode_confirmed(input.buffered()[..size]), size)
+  } catch e {
+    match e {
+      Damage(damage) => fail BadRecord { offset, problem: :damaged(damage) }
+      Disagreement(how) => fail BadRecord { offset, problem: :disputed(how) }
+      io.Error(unreadable) => fail unreadable
+    }
+  }
 }

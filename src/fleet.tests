@@ -6,7 +6,7 @@ with Fs, Disk, FileInfo = FakeDisk.new()
 fn read_file(take contents: List<u8>) -> Fleet {
   Fs.files["day.lh"] = contents
   var all = Fleet.new()
-  _ = all.read(io.reader("day.lh"))
+  all.read(io.reader("day.lh"))
   all
 }
 

@@ -4,6 +4,7 @@ must only panic explicitly
 import cli
 import io
 import system
+import tasks
 import ./cross_check
 import ./fleet { BadRecord, Fleet }
 import ./record { Record, packs }
@@ -98,33 +99,37 @@ fn read_fleet(files: [cli.File]) -> Fleet {
 
   var all = Fleet.new()
   if files.is_empty() {
-    _ = read_records(edit all, io.stdin())
+    read_stream(edit all, io.stdin())
     return all
   }
 
   snapshots = snapshot.take_all(files.map(file => file.path()))
   refuse_repeats(files, snapshots)
-  for at, file in files {
-    invariant are_read_from(all.records, files[..at])
-
-    spec earlier = all.records
-    read_file(edit all, snapshots[at])
-    prove every contents: List<List<u8>> {
-      if hold(files[..at + 1], contents) { packs(contents.flat_map(bytes => bytes), all.records) }
-    } by {
-      prove hold(files[..at], contents[..at])
-      prove io.holds(file.path().display(), contents[at])
-      record.files_can_be_joined(
-        contents[..at].flat_map(bytes => bytes),
-        earlier,
-        contents[at],
-        all.records[earlier.size..],
-      )
+  var unfinished = List<Unfinished>()
+  for held in snapshots {
+    offset = read_file(edit all, held) catch e {
+      // The first fault in the input is the one that's reported.
+      check_finished(unfinished)
+      fail e
     }
+
+    if offset is some(start) { unfinished.push(Unfinished { held, offset: start }) }
   }
 
-  for held in snapshots { held.confirm_at_end() }
+  check_at_end(snapshots, unfinished) catch _ {
+    _ = tasks.sleep(time_for_writers)
+    check_at_end(snapshots, unfinished)
+  }
+
   all
+}
+
+// On a busy machine, a writer can be held up in mid-write for longer than a short run takes.
+const time_for_writers = 250ms
+
+fn check_at_end(snapshots: [Snapshot], unfinished: [Unfinished]) {
+  check_finished(unfinished)
+  for held in snapshots { held.confirm_at_end() }
 }
 
 // A file that's named twice, as by two patterns that overlap, would have its requests counted
@@ -140,17 +145,41 @@ fn refuse_repeats(files: [cli.File], snapshots: [Snapshot]) {
   }
 }
 
-fn read_file(edit all: Fleet, held: Snapshot) {
+// Returns where the file's last record starts, if that was unfinished when the run began.
+fn read_file(edit all: Fleet, held: Snapshot) -> Size? {
   file = held.open()
-  checksum = read_records(edit all, file.reader(max_bytes: held.size())) catch e {
+  size = held.size() else {
+    read_stream(edit all, file.reader())
+    return none
+  }
+
+  var input = file.reader(max_bytes: size)
+  checksum = all.read_whole_records(edit input) catch e {
     held.confirm_again(file)
-    fail e
+    match e {
+      BadRecord(bad) => fail explain(bad, file.name)
+      io.Error(unreadable) => fail unreadable
+    }
   }
 
   held.confirm(checksum)
+  if input.buffered().is_empty() { none } else { input.position() }
 }
 
-fn read_records(edit all: Fleet, take input: io.Reader) -> u64 {
+// A record that was being written when the run began. It's left for the next run.
+type Unfinished { held: Snapshot, offset: Size }
+
+fn check_finished(records: [Unfinished]) {
+  for last in records {
+    file = last.held.open()
+    last.held.confirm_again(file)
+    fleet.check_record(file.reader(at: last.offset)) catch BadRecord(bad) {
+      fail explain(bad, file.name)
+    }
+  }
+}
+
+fn read_stream(edit all: Fleet, take input: io.Reader) {
   proved require input.position() == 0 and input.end == system.no_limit
 
   claim (old all).records.is_prefix_of(all.records)

@@ -295,6 +295,10 @@ fn run_with_gates(meanwhile: fn(Int)) -> CommandResult {
   }
 
   scenarios.set_disk_fault(:ok)
+  outcome_of(tool)
+}
+
+fn outcome_of(tool: scenarios.HostProcess) -> CommandResult {
   exit_code = tool.wait_for_exit(1m) else panic("the run ends")
   CommandResult { exit_code, stdout: tool.stdout(), stderr: tool.stderr() }
 }
@@ -365,6 +369,41 @@ test "a growing file gets its report exactly if each record that it had begun en
     } else {
       expect during == of_whole_records
     }
+  })
+}
+
+test "a file that stays cut short is reported ahead of a later file's fault" with scenarios {
+  with_tool(() => {
+    whole = framed(2, [1, 'f', 7])
+    write_file("cut", whole + whole[..8])
+    write_file("later", each(whole[8..] + whole, framed(4, [1, 'f']), whole[..3]))
+    expect run_command("cut later") == refusal(2, "cut: byte 12: the record is cut short")
+  })
+}
+
+test "an unfinished record isn't excused by what takes its place" with scenarios {
+  change = each(Change.replace(:b), :rewrite(:b), :remove(:b), :append(:b))
+  with_tool(() => {
+    write_logs()
+    write_file("b", packed("f", 1, 1000, 7)[..20])
+    expect is_refusal_of_a_log(run_with_gates(gate => if gate == 3 { make(change) }))
+  })
+}
+
+test "a writer has a quarter of a second more to finish its record" with scenarios {
+  stall = each(200ms, 300ms)
+  whole = framed(2, [1, 'f', 7])
+  with_tool(() => {
+    write_file("live", whole + whole[..8])
+    tool = start_command("live")
+    scenarios.wait(stall)
+    append("live", whole[8..])
+    expect outcome_of(tool)
+      == if stall < 250ms {
+        run_command("", whole)
+      } else {
+        refusal(2, "live: byte 12: the record is cut short")
+      }
   })
 }
 

@@ -5,7 +5,6 @@
 import crc
 import file_details
 import io
-import system
 import unix { Metadata }
 
 pub table Difference | words: Str {
@@ -66,9 +65,9 @@ fn checksum_of(file: io.File, size: Int) -> u64 {
   sum
 }
 
-// How much of the file belongs to this run.
-pub fn Snapshot.size(self) -> Size {
-  if @checksum is none { system.no_limit } else { @at_start.size }
+// How much of the file belongs to this run, or none if it's read to its end.
+pub fn Snapshot.size(self) -> Size? {
+  if @checksum is none { none } else { @at_start.size }
 }
 
 pub fn Snapshot.open(self) -> io.File {
@@ -79,12 +78,11 @@ pub fn Snapshot.open(self) -> io.File {
 
 // `checksum` is the CRC-64 of the bytes that were read.
 pub fn Snapshot.confirm(self, checksum: u64) {
-  if @checksum is some(expected) and checksum != expected { fail @changed(:rewritten) }
+  if @checksum != checksum { fail @changed(:rewritten) }
 }
 
-// A file that changes as it's read can look damaged, so this is asked before it's called that.
+// Reads the bytes again. A file that has changed can look damaged, and mustn't be called that.
 pub fn Snapshot.confirm_again(self, file: io.File) {
-  if @checksum is none { return }
   @refuse_if_replaced(file_details.metadata_of(file))
   @confirm(checksum_of(file, @at_start.size))
 }
