@@ -94,12 +94,12 @@ Each target that can't be judged counts once for each generation among its `doub
 The proofs cover the way from the files to the printed report and the exit code, with these gaps:
 
 - Decoding a record, and reading a line of the targets file, are only tested. The proofs start from what those give.
-- They assume that no file is changed, replaced or renamed during the run. The program's check for that is only tested, and misses some changes, which REVIEWS.md lists.
+- They assume that all reads of a name agree on what its file holds, and they start from the size that the program noted for it. Noting that size as the run begins, and noticing that a file has changed, are only tested.
 - They rely on the claims of Stet's own libraries, and say nothing of a run that crashes, runs out of memory, or is ended by a signal or a closed pipe.
 
 Within those limits, these rules are proved:
 
-- **Reading.** If there's a report, each record of each named file, or else of standard input, was merged exactly once, and no byte was left over.
+- **Reading.** If there's a report, each record that lies wholly within a named file's noted size was merged exactly once, and no others. Any bytes left over within that size are the start of a record that was later read whole and sound. From a pipe or standard input, every record was merged exactly once, and no byte was left over.
 - **Merging** keeps the exact number of requests, in all and in each bucket. A record only counts toward its own function. The same records in any order give the same buckets and the same report.
 - **Targets.** A function is judged on all of its own lines in the targets file, or if it has none, on all those for `*`, and on no others.
 - **Bounds and verdicts.** The true percentile is within its bounds, a target that's judged met holds, and one that's judged missed doesn't. That's so wherever the requests fell within their buckets, and however many a saturated counter missed. If there are requests, a target is judged whenever its best and worst cases agree.
@@ -119,7 +119,7 @@ The whole output and the exit code are compared with a plain model's (src/model.
 - That valid input gets a report. A program that refused everything would keep the rules above.
 - That decoding a record, the layouts and the counters' limits follow FORMAT.md. They're compared with the Go code, on valid and damaged records.
 - Splitting the targets file into lines, reading the name, the percentile and the time from each, and that a comment can't hide the next line.
-- That a run is refused if its files are rotated, replaced or shortened meanwhile. This can fail, as REVIEWS.md shows, and the report then mixes the old files with the new.
+- That a run whose files change gives the report for the files as it found them, or is refused, and that files that only grow get their report. These are tested with generated changes on a simulated disk, and with a few on a real one (test/changes.sh).
 - That a percentile's bounds can't be narrowed, by trying every placement of a few requests.
 - Which percentiles are always shown, the order of a section's rows, and that none is repeated.
 - The words for a verdict, a percentile's name and a target's goal. For `--buckets`, the words and numbers as they're written, and that it leaves out no bucket.

@@ -72,15 +72,59 @@ fn read_targets(file: cli.File?) -> Targets {
   }
 }
 
-spec fn hold(files: [cli.File], contents: [List<u8>]) -> Bool {
-  files.size == contents.size
-    and every at, file in files { io.holds(file.path().display(), contents[at]) }
+spec fn hold(snapshots: [Snapshot], contents: [List<u8>]) -> Bool {
+  snapshots.size == contents.size
+    and every at, held in snapshots { io.holds(held.path.display(), contents[at]) }
 }
 
-// `records` has each record of each file once, unless a file was changed while it was read.
-spec fn are_read_from(records: [Record], files: [cli.File]) -> Bool {
+// What the file had when the run began, or all of a pipe.
+spec fn had(held: Snapshot, contents: [u8]) -> [u8] {
+  size = held.size else return contents
+  fleet.up_to(contents, size)
+}
+
+spec fn counted(held: Snapshot, contents: [u8]) -> [u8] {
+  if held.size is none { contents } else { record.whole_records(had(held, contents)) }
+}
+
+spec fn all_counted(snapshots: [Snapshot], contents: [List<u8>]) -> [u8] {
+  if snapshots.is_empty() or contents.is_empty() { return [] }
+  all_counted(snapshots[..snapshots.size - 1], contents[..contents.size - 1])
+    + counted(snapshots[snapshots.size - 1], contents[contents.size - 1])
+}
+
+// `records` has each of those once, unless a file's bytes changed while it was read.
+spec fn are_read_from(records: [Record], snapshots: [Snapshot]) -> Bool {
   every contents: List<List<u8>> {
-    if hold(files, contents) { packs(contents.flat_map(bytes => bytes), records) }
+    if hold(snapshots, contents) { packs(all_counted(snapshots, contents), records) }
+  }
+}
+
+// `offset` is where the counted bytes end, or none if they're all that the file had.
+spec fn is_left_from(held: Snapshot, offset: Size?) -> Bool {
+  every contents: List<u8> {
+    if io.holds(held.path.display(), contents) {
+      counted(held, contents).size == (offset else had(held, contents).size)
+    }
+  }
+}
+
+spec fn is_sound_from(held: Snapshot, offset: Size) -> Bool {
+  every contents: List<u8> {
+    if io.holds(held.path.display(), contents) {
+      offset <= contents.size and record.starts_sound(contents[offset..])
+    }
+  }
+}
+
+// Any bytes that the file had and that weren't counted are the start of a sound record.
+spec fn hides_no_damage(held: Snapshot) -> Bool {
+  every contents: List<u8> {
+    if io.holds(held.path.display(), contents) {
+      end = counted(held, contents).size
+      end == had(held, contents).size
+        or (end <= contents.size and record.starts_sound(contents[end..]))
+    }
   }
 }
 
@@ -95,7 +139,14 @@ spec fn are_read_from_stdin(records: [Record]) -> Bool {
 fn read_fleet(files: [cli.File]) -> Fleet {
   claim never uses files except [files.read]
   claim if succeeds and files.is_empty() { are_read_from_stdin(result.records) }
-  claim if succeeds and not files.is_empty() { are_read_from(result.records, files) }
+  claim if succeeds and not files.is_empty() {
+    any snapshot.take_all(_) returned snapshots {
+      snapshots.size == files.size
+        and (every at, file in files { snapshots[at].path == file.path() })
+        and are_read_from(result.records, snapshots)
+        and every held in snapshots { hides_no_damage(held) }
+    }
+  }
 
   var all = Fleet.new()
   if files.is_empty() {
@@ -105,15 +156,33 @@ fn read_fleet(files: [cli.File]) -> Fleet {
 
   snapshots = snapshot.take_all(files.map(file => file.path()))
   refuse_repeats(files, snapshots)
-  var unfinished = List<Unfinished>()
-  for held in snapshots {
-    offset = read_file(edit all, held) catch e {
-      // The first fault in the input is the one that's reported.
-      check_finished(unfinished)
-      fail e
-    }
+  var unfinished = List<Size?>()
+  for at, held in snapshots {
+    invariant are_read_from(all.records, snapshots[..at])
+    invariant unfinished.size == at
+      and every done, offset in unfinished { is_left_from(snapshots[done], offset) }
 
-    if offset is some(start) { unfinished.push(Unfinished { held, offset: start }) }
+    spec earlier = all.records
+    unfinished.push(read_file(edit all, held) catch e {
+      // The first fault in the input is the one that's reported.
+      check_finished(snapshots, unfinished)
+      fail e
+    })
+
+    prove every contents: List<List<u8>> {
+      if hold(snapshots[..at + 1], contents) {
+        packs(all_counted(snapshots[..at + 1], contents), all.records)
+      }
+    } by {
+      prove hold(snapshots[..at], contents[..at])
+      prove io.holds(held.path.display(), contents[at])
+      record.files_can_be_joined(
+        all_counted(snapshots[..at], contents[..at]),
+        earlier,
+        counted(held, contents[at]),
+        all.records[earlier.size..],
+      )
+    }
   }
 
   check_at_end(snapshots, unfinished) catch _ {
@@ -127,8 +196,10 @@ fn read_fleet(files: [cli.File]) -> Fleet {
 // On a busy machine, a writer can be held up in mid-write for longer than a short run takes.
 const time_for_writers = 250ms
 
-fn check_at_end(snapshots: [Snapshot], unfinished: [Unfinished]) {
-  check_finished(unfinished)
+fn check_at_end(snapshots: [Snapshot], unfinished: [Size?]) {
+  require unfinished.size <= snapshots.size
+
+  check_finished(snapshots, unfinished)
   for held in snapshots { held.confirm_at_end() }
 }
 
@@ -147,8 +218,16 @@ fn refuse_repeats(files: [cli.File], snapshots: [Snapshot]) {
 
 // Returns where the file's last record starts, if that was unfinished when the run began.
 fn read_file(edit all: Fleet, held: Snapshot) -> Size? {
+  claim (old all).records.is_prefix_of(all.records)
+  claim if succeeds { is_left_from(held, result) }
+  claim every contents: List<u8> {
+    if succeeds and io.holds(held.path.display(), contents) {
+      packs(counted(held, contents), all.records[(old all).records.size..])
+    }
+  }
+
   file = held.open()
-  size = held.size() else {
+  size = held.size else {
     read_stream(edit all, file.reader())
     return none
   }
@@ -162,18 +241,45 @@ fn read_file(edit all: Fleet, held: Snapshot) -> Size? {
     }
   }
 
+  prove every contents: List<u8> {
+    if io.holds(held.path.display(), contents) {
+      input.position() <= had(held, contents).size
+        and counted(held, contents) == had(held, contents)[..input.position()]
+    }
+  } by {
+    spec given = had(held, contents)
+    record.only_the_rest_is_left_off(
+      given[..input.position()],
+      all.records[(old all).records.size..],
+      input.buffered(),
+    )
+    prove given[..input.position()] + input.buffered() == given
+  }
+
   held.confirm(checksum)
   if input.buffered().is_empty() { none } else { input.position() }
 }
 
-// A record that was being written when the run began. It's left for the next run.
-type Unfinished { held: Snapshot, offset: Size }
+// `unfinished` has what `read_file` returned for each file so far. Those records are left for the
+// next run, but they have to be whole and sound by now.
+fn check_finished(snapshots: [Snapshot], unfinished: [Size?]) {
+  require unfinished.size <= snapshots.size
 
-fn check_finished(records: [Unfinished]) {
-  for last in records {
-    file = last.held.open()
-    last.held.confirm_again(file)
-    fleet.check_record(file.reader(at: last.offset)) catch BadRecord(bad) {
+  claim if succeeds {
+    every at, start in unfinished {
+      if start is some(offset) { is_sound_from(snapshots[at], offset) }
+    }
+  }
+
+  for at, start in unfinished {
+    invariant every done in 0..at {
+      if unfinished[done] is some(offset) { is_sound_from(snapshots[done], offset) }
+    }
+
+    offset = start else continue
+    file = snapshots[at].open()
+    snapshots[at].confirm_again(file)
+    fleet.check_record(file.reader(at: offset)) catch BadRecord(bad) {
       fail explain(bad, file.name)
     }
   }

@@ -88,6 +88,36 @@ pub proof fn files_can_be_joined(a: [u8], in_a: [Record], b: [u8], in_b: [Record
   }
 }
 
+// The size of the record that `contents` starts with, or none if they end before it does.
+pub spec fn first_size(contents: [u8]) -> Int? {
+  if contents.size < 5 { return none }
+
+  size = 5 + 256 * Int(contents[3]) + Int(contents[4]) + 4
+  if size <= contents.size { size } else { none }
+}
+
+pub spec fn starts_sound(contents: [u8]) -> Bool {
+  first_size(contents) is some(size) and decode(contents[..size]) returns _
+}
+
+// Leaves off a last record that's unfinished.
+pub spec fn whole_records(contents: [u8]) -> [u8] {
+  size = first_size(contents) else return []
+  contents[..size] + whole_records(contents[size..])
+}
+
+pub proof fn only_the_rest_is_left_off(whole: [u8], records: [Record], rest: [u8]) {
+  require packs(whole, records), first_size(rest) is none
+
+  claim whole_records(whole + rest) == whole
+
+  if not records.is_empty() {
+    size = 5 + 256 * Int(whole[3]) + Int(whole[4]) + 4
+    only_the_rest_is_left_off(whole[size..], records[1..], rest)
+    prove (whole + rest)[size..] == whole[size..] + rest
+  }
+}
+
 fn read_name(edit body: Cursor) -> FunctionName {
   size = body.u8()
   name = body.bytes(size).utf8() else fail Damage.invalid_name

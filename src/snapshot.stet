@@ -17,13 +17,19 @@ pub data Changed { name: Text, difference: Difference }
 pub fn Changed.message(self) -> Text { "{@name}: this file was {@difference.words} during the run" }
 
 pub type Snapshot {
-  path: Path,
+  pub readonly path: Path,
   pub readonly at_start: Metadata,
-  checksum: u64? = none,      // A pipe has none, and is read to its end.
-  was_touched: Bool = false,  // It changed without growing, before the checksum was ready.
+  pub readonly size: Size? = none,  // A pipe has none, and is read to its end.
+  checksum: u64 = 0,                // The CRC-64 of that many bytes.
+  was_touched: Bool = false,        // It changed without growing, before the checksum was ready.
 }
+  claim @size is none or @size == @at_start.size
 
 pub fn take_all(paths: [Path]) -> List<Snapshot> {
+  claim if succeeds {
+    result.size == paths.size and every at, path in paths { result[at].path == path }
+  }
+
   // The files are looked at one by one, and records could leave the next for one that has just been
   // seen. An earlier look shows that the next has become shorter.
   earlier = paths.map(look_at)
@@ -45,12 +51,13 @@ fn look_at(path: Path) -> Snapshot {
 
 fn Snapshot.add_checksum(edit self) {
   file = @open()
-  if @at_start.size == 0 and hides_its_size(file) { return }
+  size = Size.of(@at_start.size) else fail file.error(:too_large)
+  if size == 0 and hides_its_size(file) { return }
 
-  @checksum = checksum_of(file, @at_start.size)
+  (@size, @checksum) = (size, checksum_of(file, size))
   now = file_details.metadata_of(file)
   @refuse_if_replaced(now)
-  @was_touched = now.size == @at_start.size and now.changed != @at_start.changed
+  @was_touched = now.size == size and now.changed != @at_start.changed
 }
 
 // A file in /proc has bytes, though its size is 0.
@@ -59,18 +66,15 @@ fn hides_its_size(file: io.File) -> Bool {
 }
 
 // This isn't CRC-32, since each record ends with its own.
-fn checksum_of(file: io.File, size: Int) -> u64 {
+fn checksum_of(file: io.File, size: Size) -> u64 {
   var sum: u64 = 0
   file.read_with(max_bytes: size, chunk => { sum = crc.crc64(sum, chunk) })
   sum
 }
 
-// How much of the file belongs to this run, or none if it's read to its end.
-pub fn Snapshot.size(self) -> Size? {
-  if @checksum is none { none } else { @at_start.size }
-}
-
 pub fn Snapshot.open(self) -> io.File {
+  claim if succeeds { result.name == @path.display() }
+
   file = io.open(@path)
   @refuse_if_replaced(file_details.metadata_of(file))
   file
@@ -84,7 +88,7 @@ pub fn Snapshot.confirm(self, checksum: u64) {
 // Reads the bytes again. A file that has changed can look damaged, and mustn't be called that.
 pub fn Snapshot.confirm_again(self, file: io.File) {
   @refuse_if_replaced(file_details.metadata_of(file))
-  @confirm(checksum_of(file, @at_start.size))
+  if @size is some(size) { @confirm(checksum_of(file, size)) }
 }
 
 // For when all of the files have been read. A file may have been removed by then.
