@@ -253,7 +253,6 @@ fn read_file(edit all: Fleet, held: Snapshot) -> Size? {
       all.records[(old all).records.size..],
       input.buffered(),
     )
-    prove given[..input.position()] + input.buffered() == given
   }
 
   held.confirm(checksum)
@@ -272,10 +271,6 @@ fn check_finished(snapshots: [Snapshot], unfinished: [Size?]) {
   }
 
   for at, start in unfinished {
-    invariant every done in 0..at {
-      if unfinished[done] is some(offset) { is_sound_from(snapshots[done], offset) }
-    }
-
     offset = start else continue
     file = snapshots[at].open()
     snapshots[at].confirm_again(file)

@@ -114,7 +114,6 @@ pub proof fn only_the_rest_is_left_off(whole: [u8], records: [Record], rest: [u8
   if not records.is_empty() {
     size = 5 + 256 * Int(whole[3]) + Int(whole[4]) + 4
     only_the_rest_is_left_off(whole[size..], records[1..], rest)
-    prove (whole + rest)[size..] == whole[size..] + rest
   }
 }
 
