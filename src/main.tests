@@ -305,8 +305,11 @@ fn outcome_of(tool: scenarios.HostProcess) -> CommandResult {
 
 type Gate = Int where 0 <= it < 4
 
+// Each join can double a file, so many more would fill the disk.
+type Changes = List<(Gate, Change)> where it.size <= 12
+
 test "a report is of the files as the run found them, whatever is done to them later" (
-  changes: List<(Gate, Change)>,
+  changes: Changes,
   undoes_swaps: Bool,
 ) with scenarios {
   with_tool(() => {
