@@ -332,6 +332,15 @@ test "a report is of the files as the run found them, whatever is done to them l
   })
 }
 
+test "a file that's emptied or replaced after it was read is refused" with scenarios {
+  change = each(Change.empty(:a), :replace(:a))
+  with_tool(() => {
+    write_logs()
+    during = run_with_gates(gate => if gate == 1 { make(change) })
+    expect during == refusal(2, "a: this file was replaced or shortened during the run")
+  })
+}
+
 test "a file that's rewritten isn't called damaged" with scenarios {
   with_tool(() => {
     write_logs()

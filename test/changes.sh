@@ -38,6 +38,13 @@ cp fast hour; cp slow day
 run_while 'hour big day' 'cat hour >> day; rm hour'
 is_missed || wrong 'an hour is joined to its day'
 
+# hour has been read by then, so only the last look at each file can notice these.
+for change in ': > hour' 'cp day copy; mv copy hour'; do
+  cp fast hour; cp slow day
+  run_while 'hour big day' "$change"
+  is_refused 'hour: this file was replaced or shortened during the run$' || wrong "$change"
+done
+
 # On ext4, a new file often gets the inode of the one that was just removed.
 mkdir new; cp slow new/a; cp fast new/b; touch -d 2020-01-01 new/a new/b; tar cf new.tar -C new a b
 for change in \
