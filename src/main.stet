@@ -6,10 +6,11 @@ import io
 import system
 import tasks
 import ./cross_check
-import ./fleet { BadRecord, Fleet }
+import ./fleet { Fleet }
+import ./input/stream { BadRecord }
 import ./record { Record, packs }
 import ./report { Extras, Section, is_report_of }
-import ./snapshot { Changed, Snapshot }
+import ./input/snapshot { Changed, Snapshot }
 import ./targets { Targets }
 import ./verdict { Verdict }
 
@@ -53,7 +54,12 @@ const exit_decoders_disagree: u8 = 4
 
 // A failure can't be given a verdict's exit code.
 type FailureCode = u8 where it == exit_trouble or it == exit_decoders_disagree
-type Failure { message: Text, code: FailureCode = exit_trouble }
+
+fn report_failure(message: Str, code: FailureCode = exit_trouble) -> u8 {
+  io.report(code, "latency: {system.unquoted_line(message)}")
+}
+
+type InvalidTargets { message: Text }
 
 fn read_targets(file: cli.File?) -> Targets {
   claim if succeeds {
@@ -68,7 +74,7 @@ fn read_targets(file: cli.File?) -> Targets {
 
   named = file else return Targets {}
   targets.parse(io.read_text(named.path())) catch targets.InvalidLine(line) {
-    fail Failure { message: "{named}: line {line.number}: {line.mistake.message}" }
+    fail InvalidTargets { message: "{named}: line {line.number}: {line.mistake.message}" }
   }
 }
 
@@ -80,7 +86,7 @@ spec fn hold(snapshots: [Snapshot], contents: [List<u8>]) -> Bool {
 // What the file had when the run began, or all of a pipe.
 spec fn had(held: Snapshot, contents: [u8]) -> [u8] {
   size = held.size else return contents
-  fleet.up_to(contents, size)
+  stream.up_to(contents, size)
 }
 
 spec fn counted(held: Snapshot, contents: [u8]) -> [u8] {
@@ -150,7 +156,7 @@ fn read_fleet(files: [cli.File]) -> Fleet {
 
   var all = Fleet.new()
   if files.is_empty() {
-    read_stream(edit all, io.stdin())
+    stream.merge_to_end(edit all, io.stdin())
     return all
   }
 
@@ -203,6 +209,10 @@ fn check_at_end(snapshots: [Snapshot], unfinished: [Size?]) {
   for held in snapshots { held.confirm_at_end() }
 }
 
+data Repeated { name: Text }
+
+fn Repeated.message(self) -> Text { "{@name}: this file was already given" }
+
 // A file that's named twice, as by two patterns that overlap, would have its requests counted
 // twice.
 fn refuse_repeats(files: [cli.File], snapshots: [Snapshot]) {
@@ -211,7 +221,7 @@ fn refuse_repeats(files: [cli.File], snapshots: [Snapshot]) {
   var seen = Set<(Int, Int)>()
   for at, held in snapshots {
     if not seen.add((held.at_start.device, held.at_start.inode)) {
-      fail Failure { message: "{files[at]}: this file was already given" }
+      fail Repeated { name: "{files[at]}" }
     }
   }
 }
@@ -228,17 +238,14 @@ fn read_file(edit all: Fleet, held: Snapshot) -> Size? {
 
   file = held.open()
   size = held.size else {
-    read_stream(edit all, file.reader())
+    stream.merge_to_end(edit all, file.reader())
     return none
   }
 
   var input = file.reader(max_bytes: size)
-  checksum = all.read_whole_records(edit input) catch e {
+  checksum = stream.merge_whole_records(edit all, edit input) catch e {
     held.confirm_again(file)
-    match e {
-      BadRecord(bad) => fail explain(bad, file.name)
-      io.Error(unreadable) => fail unreadable
-    }
+    fail e
   }
 
   prove every contents: List<u8> {
@@ -274,38 +281,8 @@ fn check_finished(snapshots: [Snapshot], unfinished: [Size?]) {
     offset = start else continue
     file = snapshots[at].open()
     snapshots[at].confirm_again(file)
-    fleet.check_record(file.reader(at: offset)) catch BadRecord(bad) {
-      fail explain(bad, file.name)
-    }
+    stream.refuse_unless_starts_sound(file.reader(at: offset))
   }
-}
-
-fn read_stream(edit all: Fleet, take input: io.Reader) {
-  proved require input.position() == 0 and input.end == system.no_limit
-
-  claim (old all).records.is_prefix_of(all.records)
-  claim every contents: List<u8> {
-    if succeeds and io.holds((old input).name, contents) {
-      packs(contents, all.records[(old all).records.size..])
-    }
-  }
-
-  source = copy input.name
-  all.read(input) catch BadRecord(bad) { fail explain(bad, source) }
-}
-
-fn explain(bad: BadRecord, source: Str) -> Failure {
-  reason: Text = match bad.problem {
-    :damaged(damage) => damage.message
-    :too_many_requests => "the function has too many requests to count"
-    :disputed(:refused(why)) => "the old decoder refuses this record: {why}"
-    :disputed(:accepted(damage)) => "only the old decoder accepts this record: {damage.message}"
-    :disputed(:read_differently(function)) =>
-      "the old decoder reads this record of {function} differently"
-  }
-
-  code = if bad.problem is :disputed(_) { exit_decoders_disagree } else { exit_trouble }
-  Failure { message: "{source}: byte {bad.offset}: {reason}", code }
 }
 
 fn print_report(sections: [Section], explains: Bool, only_problems: Bool) {
@@ -375,9 +352,12 @@ fn main() -> u8 {
   options = cli.read<Options>("latency", reject_repeats: true) catch e { return cli.report(e) }
   overall = run(options) catch e {
     return match e {
-      Failure(failure) =>
-        io.report(failure.code, "latency: {system.unquoted_line(failure.message)}")
-      Changed(file) => io.report(exit_trouble, "latency: {system.unquoted_line(file.message())}")
+      InvalidTargets(invalid) => report_failure(invalid.message)
+      Repeated(file) => report_failure(file.message())
+      Changed(file) => report_failure(file.message())
+      BadRecord(bad) if bad.problem is :disputed(_) =>
+        report_failure(bad.message(), exit_decoders_disagree)
+      BadRecord(bad) => report_failure(bad.message())
       io.Error(reason) => io.report(exit_trouble, "latency: {reason}")
     }
   }

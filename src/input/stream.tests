@@ -1,12 +1,13 @@
 import system { FakeDisk }
-import ./helpers { counted, framed }
+import ../bucket { Bucket }
+import ../helpers { counted, framed }
 
 with Fs, Disk, FileInfo = FakeDisk.new()
 
 fn read_file(take contents: List<u8>) -> Fleet {
   Fs.files["day.lh"] = contents
   var all = Fleet.new()
-  all.read(io.reader("day.lh"))
+  merge_to_end(edit all, io.reader("day.lh"))
   all
 }
 
@@ -26,6 +27,7 @@ test "records may straddle the reader's chunks" {
 test "a file that ends inside a record is refused, with that record's offset" {
   whole = framed(2, [1, 'a', 7])
   expect read_file(whole + whole[..each(1..12)]) fails BadRecord {
+    source: "day.lh",
     offset: 12,
     problem: :damaged(:truncated),
   }
@@ -39,7 +41,12 @@ test "a record with too many requests is refused whole" {
   expect all.add(Record { function: "b", buckets: too_many }) fails TooManyRequests {}
 
   Fs.files["day.lh"] = framed(2, [1, 'a']) + framed(2, [1, 'a', 1, 1])
-  expect all.read(io.reader("day.lh")) fails BadRecord { offset: 11, problem: :too_many_requests }
+  expect merge_to_end(edit all, io.reader("day.lh")) fails BadRecord {
+    source: "day.lh",
+    offset: 11,
+    problem: :too_many_requests,
+  }
+
   expect all.histograms.keys() == ["a"]
   expect all.histograms["a"].buckets == [counted(0, 1, Int.max_value() - 1)]
 }
