@@ -83,6 +83,14 @@ test "bad input gives no report" with scenarios {
   })
 }
 
+test "a file that's named twice is refused by its second name, as that was typed" with scenarios {
+  with_tool(() => {
+    write_file("days/monday", "")
+    expect run_command("days/monday days/./monday")
+      == refusal(2, "days/./monday: this file was already given")
+  })
+}
+
 test "a second targets file is refused, since it would hide the first one's misses" with scenarios {
   with_tool(() => {
     write_file("strict", "f p99 1ms\n")

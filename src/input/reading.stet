@@ -1,85 +1,33 @@
 // Merges the records that the named files held when the run began, or those of standard input.
+part specs/reading
+
 import cli
 import io
 import tasks
 import ../fleet { Fleet }
 import ../record { Record, packs }
-import ./snapshot { Snapshot }
+import ./snapshot { Snapshot, take_all }
 import ./stream
 
-spec fn hold(snapshots: [Snapshot], contents: [List<u8>]) -> Bool {
-  snapshots.size == contents.size
-    and every at, held in snapshots { io.holds(held.path.display(), contents[at]) }
-}
+// On a busy machine, a writer can be held up in mid-write for longer than a short run takes.
+const time_for_writers = 250ms
 
-// What the file had when the run began, or all of a pipe.
-spec fn had(held: Snapshot, contents: [u8]) -> [u8] {
-  size = held.size else return contents
-  stream.up_to(contents, size)
-}
+pub data Repeated { name: Text }
 
-spec fn counted(held: Snapshot, contents: [u8]) -> [u8] {
-  if held.size is none { contents } else { record.whole_records(had(held, contents)) }
-}
+pub fn Repeated.message(self) -> Text { "{@name}: this file was already given" }
 
-spec fn all_counted(snapshots: [Snapshot], contents: [List<u8>]) -> [u8] {
-  if snapshots.is_empty() or contents.is_empty() { return [] }
-  all_counted(snapshots[..snapshots.size - 1], contents[..contents.size - 1])
-    + counted(snapshots[snapshots.size - 1], contents[contents.size - 1])
-}
-
-// `records` has each of those once, unless a file's bytes changed while it was read.
-spec fn are_read_from(records: [Record], snapshots: [Snapshot]) -> Bool {
-  every contents: List<List<u8>> {
-    if hold(snapshots, contents) { packs(all_counted(snapshots, contents), records) }
-  }
-}
-
-// `offset` is where the counted bytes end, or none if they're all that the file had.
-spec fn is_left_from(held: Snapshot, offset: Size?) -> Bool {
-  every contents: List<u8> {
-    if io.holds(held.path.display(), contents) {
-      counted(held, contents).size == (offset else had(held, contents).size)
-    }
-  }
-}
-
-spec fn is_sound_from(held: Snapshot, offset: Size) -> Bool {
-  every contents: List<u8> {
-    if io.holds(held.path.display(), contents) {
-      offset <= contents.size and record.starts_sound(contents[offset..])
-    }
-  }
-}
-
-// Any bytes that the file had and that weren't counted are the start of a sound record.
-spec fn hides_no_damage(held: Snapshot) -> Bool {
-  every contents: List<u8> {
-    if io.holds(held.path.display(), contents) {
-      end = counted(held, contents).size
-      end == had(held, contents).size
-        or (end <= contents.size and record.starts_sound(contents[end..]))
-    }
-  }
-}
-
-spec fn are_read_from_stdin(records: [Record]) -> Bool {
-  any io.stdin() returned input {
-    every contents: List<u8> {
-      if io.holds(input.name, contents) { packs(contents, records) }
-    }
-  }
-}
+// A file's last record, which wasn't whole when the run began. It's left for the next run.
+data UnfinishedRecord { snapshot: Snapshot, offset: Size }
 
 pub fn read_fleet(files: [cli.File]) -> Fleet {
   claim never uses files except [files.read]
   claim if succeeds and files.is_empty() { are_read_from_stdin(result.records) }
   claim if succeeds and not files.is_empty() {
-    any snapshot.take_all(_) returned snapshots {
+    any take_all(_) returned snapshots {
       snapshots.size == files.size
         and (every at, file in files { snapshots[at].path == file.path() })
         and are_read_from(result.records, snapshots)
-        and every held in snapshots { hides_no_damage(held) }
+        and every snapshot in snapshots { hides_no_damage(snapshot) }
     }
   }
 
@@ -89,127 +37,118 @@ pub fn read_fleet(files: [cli.File]) -> Fleet {
     return all
   }
 
-  snapshots = snapshot.take_all(files.map(file => file.path()))
-  refuse_repeats(files, snapshots)
-  var unfinished = List<Size?>()
-  for at, held in snapshots {
+  snapshots = take_all(files)
+  refuse_repeats(snapshots)
+  var unfinished = List<UnfinishedRecord>()
+  for at, snapshot in snapshots {
     invariant are_read_from(all.records, snapshots[..at])
-    invariant unfinished.size == at
-      and every done, offset in unfinished { is_left_from(snapshots[done], offset) }
+    invariant every done in snapshots[..at] { is_accounted_for(done, unfinished) }
 
     spec earlier = all.records
-    unfinished.push(read_file(edit all, held) catch e {
+    left_over = merge_file(edit all, snapshot) catch e {
       // The first fault in the input is the one that's reported.
-      check_finished(snapshots, unfinished)
+      refuse_unless_now_sound(unfinished)
       fail e
-    })
+    }
+
+    if left_over is some(offset) { unfinished.push(UnfinishedRecord { snapshot, offset }) }
 
     prove every contents: List<List<u8>> {
-      if hold(snapshots[..at + 1], contents) {
-        packs(all_counted(snapshots[..at + 1], contents), all.records)
+      if are_contents_of(contents, snapshots[..at + 1]) {
+        packs(all_counted_bytes(snapshots[..at + 1], contents), all.records)
       }
     } by {
-      prove hold(snapshots[..at], contents[..at])
-      prove io.holds(held.path.display(), contents[at])
+      prove are_contents_of(contents[..at], snapshots[..at])
+      prove io.holds(snapshot.path.display(), contents[at])
       record.files_can_be_joined(
-        all_counted(snapshots[..at], contents[..at]),
+        all_counted_bytes(snapshots[..at], contents[..at]),
         earlier,
-        counted(held, contents[at]),
+        counted_bytes(snapshot, contents[at]),
         all.records[earlier.size..],
       )
     }
   }
 
-  check_at_end(snapshots, unfinished) catch _ {
+  refuse_unless_settled(snapshots, unfinished) catch _ {
     _ = tasks.sleep(time_for_writers)
-    check_at_end(snapshots, unfinished)
+    refuse_unless_settled(snapshots, unfinished)
   }
 
+  prove every one in unfinished { one.is_now_sound() }
+  prove every snapshot in snapshots { is_accounted_for(snapshot, unfinished) }
+  prove every snapshot in snapshots { hides_no_damage(snapshot) }
+  prove are_read_from(all.records, snapshots)
   all
 }
 
-// On a busy machine, a writer can be held up in mid-write for longer than a short run takes.
-const time_for_writers = 250ms
-
-fn check_at_end(snapshots: [Snapshot], unfinished: [Size?]) {
-  require unfinished.size <= snapshots.size
-
-  check_finished(snapshots, unfinished)
-  for held in snapshots { held.confirm_at_end() }
-}
-
-pub data Repeated { name: Text }
-
-pub fn Repeated.message(self) -> Text { "{@name}: this file was already given" }
-
 // A file that's named twice, as by two patterns that overlap, would have its requests counted
 // twice.
-fn refuse_repeats(files: [cli.File], snapshots: [Snapshot]) {
-  require files.size == snapshots.size
-
+fn refuse_repeats(snapshots: [Snapshot]) {
   var seen = Set<(Int, Int)>()
-  for at, held in snapshots {
-    if not seen.add((held.at_start.device, held.at_start.inode)) {
-      fail Repeated { name: "{files[at]}" }
+  for snapshot in snapshots {
+    if not seen.add((snapshot.at_start.device, snapshot.at_start.inode)) {
+      fail Repeated { name: snapshot.argument }
     }
   }
 }
 
 // Returns where the file's last record starts, if that was unfinished when the run began.
-fn read_file(edit all: Fleet, held: Snapshot) -> Size? {
+fn merge_file(edit all: Fleet, snapshot: Snapshot) -> Size? {
   claim (old all).records.is_prefix_of(all.records)
-  claim if succeeds { is_left_from(held, result) }
+  claim if succeeds { is_counted_up_to(snapshot, result) }
   claim every contents: List<u8> {
-    if succeeds and io.holds(held.path.display(), contents) {
-      packs(counted(held, contents), all.records[(old all).records.size..])
+    if succeeds and io.holds(snapshot.path.display(), contents) {
+      packs(counted_bytes(snapshot, contents), all.records[(old all).records.size..])
     }
   }
 
-  file = held.open()
-  size = held.size else {
+  file = snapshot.open()
+  :noted(bytes) = snapshot.extent else {
     stream.merge_to_end(edit all, file.reader())
     return none
   }
 
-  var input = file.reader(max_bytes: size)
+  var input = file.reader(max_bytes: bytes.size)
   checksum = stream.merge_whole_records(edit all, edit input) catch e {
-    held.confirm_again(file)
+    // A file that has changed can look damaged, and mustn't be called that.
+    snapshot.refuse_if_now_has_other_bytes(file)
     fail e
   }
 
   prove every contents: List<u8> {
-    if io.holds(held.path.display(), contents) {
-      input.position() <= had(held, contents).size
-        and counted(held, contents) == had(held, contents)[..input.position()]
+    if io.holds(snapshot.path.display(), contents) {
+      given = bytes_at_start(snapshot, contents)
+      input.position() <= given.size
+        and counted_bytes(snapshot, contents) == given[..input.position()]
     }
   } by {
-    spec given = had(held, contents)
     record.only_the_rest_is_left_off(
-      given[..input.position()],
+      bytes_at_start(snapshot, contents)[..input.position()],
       all.records[(old all).records.size..],
       input.buffered(),
     )
   }
 
-  held.confirm(checksum)
+  snapshot.refuse_if_other_bytes_were_read(checksum)
   if input.buffered().is_empty() { none } else { input.position() }
 }
 
-// `unfinished` has what `read_file` returned for each file so far. Those records are left for the
-// next run, but they have to be whole and sound by now.
-fn check_finished(snapshots: [Snapshot], unfinished: [Size?]) {
-  require unfinished.size <= snapshots.size
+// The files are settled if each write that was under way when the run began has ended well, and no
+// file has been replaced or shortened.
+fn refuse_unless_settled(snapshots: [Snapshot], unfinished: [UnfinishedRecord]) {
+  refuse_unless_now_sound(unfinished)
+  for snapshot in snapshots { snapshot.refuse_if_replaced_or_touched() }
+}
 
+// A record that has stayed unfinished, or was finished wrongly, is damage.
+fn refuse_unless_now_sound(unfinished: [UnfinishedRecord]) {
   claim if succeeds {
-    every at, start in unfinished {
-      if start is some(offset) { is_sound_from(snapshots[at], offset) }
-    }
+    every one in unfinished { one.is_now_sound() }
   }
 
-  for at, start in unfinished {
-    offset = start else continue
-    file = snapshots[at].open()
-    snapshots[at].confirm_again(file)
-    stream.refuse_unless_starts_sound(file.reader(at: offset))
+  for one in unfinished {
+    file = one.snapshot.open()
+    one.snapshot.refuse_if_now_has_other_bytes(file)
+    stream.refuse_unless_starts_sound(file.reader(at: one.offset))
   }
 }

@@ -2,6 +2,7 @@
 //
 // Files aren't kept open, since there may be more than the system allows. And a file that's removed
 // and made again can get the same inode, size and time, so only a checksum tells them apart.
+import cli
 import crc
 import file_details
 import io
@@ -17,47 +18,76 @@ pub data Changed { name: Text, difference: Difference }
 pub fn Changed.message(self) -> Text { "{@name}: this file was {@difference.words} during the run" }
 
 pub type Snapshot {
+  pub readonly argument: Text,  // The name as it was typed, which a Path tidies.
   pub readonly path: Path,
   pub readonly at_start: Metadata,
-  pub readonly size: Size? = none,  // A pipe has none, and is read to its end.
-  checksum: u64 = 0,                // The CRC-64 of that many bytes.
-  was_touched: Bool = false,        // It changed without growing, before the checksum was ready.
+  pub readonly extent: Extent,
 }
-  claim @size is none or @size == @at_start.size
+  claim if @extent is :noted(bytes) { bytes.size == @at_start.size }
 
-pub fn take_all(paths: [Path]) -> List<Snapshot> {
+// How much of a file the run reads. A pipe has no size to note, so it's read to its end.
+pub type Extent = noted(NotedBytes) | to_end
+
+// The bytes that a file had when the run began.
+pub type NotedBytes {
+  pub readonly size: Size,
+  checksum: u64,      // Their CRC-64.
+  was_touched: Bool,  // The file changed without growing, before the checksum was ready.
+}
+
+pub fn take_all(files: [cli.File]) -> List<Snapshot> {
   claim if succeeds {
-    result.size == paths.size and every at, path in paths { result[at].path == path }
+    result.size == files.size and every at, file in files { result[at].path == file.path() }
   }
 
   // The files are looked at one by one, and records could leave the next for one that has just been
   // seen. An earlier look shows that the next has become shorter.
-  earlier = paths.map(look_at)
-  var snapshots = paths.map(look_at)
-  for at, snapshot in earlier { snapshot.refuse_if_replaced(snapshots[at].at_start) }
+  earlier = files.map(file => metadata_at(file.path()))
+  looks = files.map(look_at)
+  prove every at, file in files { looks[at].path == file.path() }
+  for at, look in looks { refuse_if_replaced(look.path, earlier[at], look.seen) }
 
-  // This takes longer, so it waits until every size is known.
-  for edit snapshot in snapshots {
-    if snapshot.at_start.kind is :file { snapshot.add_checksum() }
+  // Checksums take longer, so they wait until every size is known.
+  looks.map(snapshot_of)
+}
+
+// What a name led to at one moment.
+data Look { argument: Text, path: Path, seen: Metadata }
+
+fn look_at(file: cli.File) -> Look {
+  claim if succeeds { result.path == file.path() }
+
+  path = file.path()
+  Look { argument: "{file}", seen: metadata_at(path), path }
+}
+
+fn metadata_at(path: Path) -> Metadata {
+  file_details.metadata(path, follow: true) else fail io.error(path, :missing)
+}
+
+fn snapshot_of(look: Look) -> Snapshot {
+  claim if succeeds { result.path == look.path }
+
+  Snapshot {
+    argument: look.argument,
+    path: look.path,
+    at_start: look.seen,
+    extent: extent_of(look),
   }
-
-  snapshots
 }
 
-fn look_at(path: Path) -> Snapshot {
-  at_start = file_details.metadata(path, follow: true) else fail io.error(path, :missing)
-  Snapshot { path, at_start }
-}
+fn extent_of(look: Look) -> Extent {
+  if look.seen.kind is not :file { return :to_end }
 
-fn Snapshot.add_checksum(edit self) {
-  file = @open()
-  size = Size.of(@at_start.size) else fail file.error(:too_large)
-  if size == 0 and hides_its_size(file) { return }
+  file = open_same_file(look.path, look.seen)
+  size = Size.of(look.seen.size) else fail file.error(:too_large)
+  if size == 0 and hides_its_size(file) { return :to_end }
 
-  (@size, @checksum) = (size, checksum_of(file, size))
+  checksum = checksum_of(file, size)
   now = file_details.metadata_of(file)
-  @refuse_if_replaced(now)
-  @was_touched = now.size == size and now.changed != @at_start.changed
+  refuse_if_replaced(look.path, look.seen, now)
+  was_touched = now.size == size and now.changed != look.seen.changed
+  :noted(NotedBytes { size, checksum, was_touched })
 }
 
 // A file in /proc has bytes, though its size is 0.
@@ -75,38 +105,47 @@ fn checksum_of(file: io.File, size: Size) -> u64 {
 pub fn Snapshot.open(self) -> io.File {
   claim if succeeds { result.name == @path.display() }
 
-  file = io.open(@path)
-  @refuse_if_replaced(file_details.metadata_of(file))
-  file
+  open_same_file(@path, @at_start)
 }
 
 // `checksum` is the CRC-64 of the bytes that were read.
-pub fn Snapshot.confirm(self, checksum: u64) {
-  if @checksum != checksum { fail @changed(:rewritten) }
+pub fn Snapshot.refuse_if_other_bytes_were_read(self, checksum: u64) {
+  if @extent is :noted(bytes) and bytes.checksum != checksum { fail changed(@path, :rewritten) }
 }
 
-// Reads the bytes again. A file that has changed can look damaged, and mustn't be called that.
-pub fn Snapshot.confirm_again(self, file: io.File) {
-  @refuse_if_replaced(file_details.metadata_of(file))
-  if @size is some(size) { @confirm(checksum_of(file, size)) }
-}
-
-// For when all of the files have been read. A file may have been removed by then.
-pub fn Snapshot.confirm_at_end(self) {
-  now = file_details.metadata(@path, follow: true) else @at_start
-  @refuse_if_replaced(now)
-
-  // An append sets the time just before the size, so a file that was touched gets until now to
-  // grow.
-  if @was_touched and now.size == @at_start.size { fail @changed(:rewritten) }
-}
-
-fn Snapshot.refuse_if_replaced(self, now: Metadata) {
-  if not now.is_same_file(@at_start) or (now.kind is :file and now.size < @at_start.size) {
-    fail @changed(:replaced)
+// Reads the noted bytes again, from the open file.
+pub fn Snapshot.refuse_if_now_has_other_bytes(self, file: io.File) {
+  refuse_if_replaced(@path, @at_start, file_details.metadata_of(file))
+  if @extent is :noted(bytes) {
+    @refuse_if_other_bytes_were_read(checksum_of(file, bytes.size))
   }
 }
 
-fn Snapshot.changed(self, difference: Difference) -> Changed {
-  Changed { name: @path.display(), difference }
+// Looks up the name again, and reads no bytes. This is for when all of the files have been read, so
+// the file may have been removed.
+pub fn Snapshot.refuse_if_replaced_or_touched(self) {
+  now = file_details.metadata(@path, follow: true) else @at_start
+  refuse_if_replaced(@path, @at_start, now)
+
+  // An append sets the time just before the size, so a file that was touched gets until now to
+  // grow.
+  if @extent is :noted(bytes) and bytes.was_touched and now.size == bytes.size {
+    fail changed(@path, :rewritten)
+  }
+}
+
+fn open_same_file(path: Path, earlier: Metadata) -> io.File {
+  file = io.open(path)
+  refuse_if_replaced(path, earlier, file_details.metadata_of(file))
+  file
+}
+
+fn refuse_if_replaced(path: Path, earlier: Metadata, now: Metadata) {
+  if not now.is_same_file(earlier) or (now.kind is :file and now.size < earlier.size) {
+    fail changed(path, :replaced)
+  }
+}
+
+fn changed(path: Path, difference: Difference) -> Changed {
+  Changed { name: path.display(), difference }
 }

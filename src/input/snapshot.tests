@@ -6,21 +6,23 @@ with Fs, Disk, FileInfo, FileControl = FakeDisk.new()
 // Writes over the file's bytes after it has been looked at, and before its checksum is taken.
 fn touched_early() -> Snapshot {
   io.save("log", "old")
-  var held = look_at("log")
+  look = Look { argument: "log", path: "log", seen: metadata_at("log") }
   _ = tasks.sleep(1s)
   io.open_to_write("log").write_at(0, "new")
-  held.add_checksum()
-  held
+  snapshot_of(look)
 }
 
 test "a file that's rewritten before its checksum is taken is refused, even once it's gone" {
-  held = touched_early()
+  snapshot = touched_early()
   if each(false, true) { io.remove("log") }
-  expect held.confirm_at_end() fails Changed { name: "log", difference: :rewritten }
+  expect snapshot.refuse_if_replaced_or_touched() fails Changed {
+    name: "log",
+    difference: :rewritten,
+  }
 }
 
 test "an append that has only set the file's time is given until the end to finish" {
-  held = touched_early()
+  snapshot = touched_early()
   io.open_to_write("log").add("more")
-  held.confirm_at_end()
+  snapshot.refuse_if_replaced_or_touched()
 }
