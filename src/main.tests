@@ -138,94 +138,6 @@ test "a file that can't be read isn't taken for an empty one" with scenarios {
   })
 }
 
-test "a log that's rotated during a run isn't counted twice" with scenarios {
-  with_tool(() => {
-    write_file("log", packed("f", 1, 1000, 100))
-    write_file("log.1", packed("f", 1, 5_000_000, 7))
-    (outcome, _) = sim.pause_at_file_operation(
-      each(1..=30),
-      1m,
-      () => run_command("log log.1"),
-      _ => {
-        io.rename("log", "log.1")
-        write_file("log", "")
-      },
-    )
-
-    expect not outcome.stdout.contains("requests   200")
-  })
-}
-
-type LogChange =
-  | append
-  | rotate
-  | copy_and_empty
-  | join_and_empty
-  | join_and_remove
-  | make_again
-  | replace
-  | remove
-
-fn change_logs(change: LogChange, newest: [u8]) {
-  match change {
-    :append => {
-      file = io.open_to_write("log")
-      file.add(newest)
-    }
-    :rotate => {
-      io.rename("log", "log.1")
-      write_file("log", newest)
-    }
-    :copy_and_empty => {
-      (current, older) = (io.open_to_write("log"), io.open_to_write("log.1"))
-      older.write_at(0, io.read("log"))
-      current.resize(0)
-    }
-    :join_and_empty => {
-      append("log.1", io.read("log"))
-      io.open_to_write("log").resize(0)
-    }
-    :join_and_remove => {
-      append("log.1", io.read("log"))
-      io.remove("log")
-    }
-    :make_again => for name in ["log", "log.1"] {
-      scenarios.remove_file(name)
-      write_file(name, newest)
-    }
-    :replace => io.save("log", newest)
-    :remove => io.remove("log.1")
-  }
-}
-
-test "a report is of the files as they were before a change or after it, and never a mix"
-    with scenarios {
-  change = each(LogChange.all)
-  command = each("log log.1", "log.1 log")
-  operation = each(1..=32)
-  newest = packed("f", 1, 50_000, 3000)
-  with_tool(() => {
-    write_file("log", packed("f", 1, 1000, 100))
-    write_file("log.1", packed("f", 1, 5_000_000, 7))
-    earlier = run_command(command)
-    (during, changed) = sim.pause_at_file_operation(
-      operation,
-      1m,
-      () => run_command(command),
-      _ => change_logs(change, newest),
-    )
-
-    if operation == 32 { expect changed is none }  // So no operation was left out.
-
-    if during.exit_code == 2 {
-      // A file that the platform is still adding to has to get its report.
-      expect during.stdout == "" and changed is not none and change != :append
-    } else {
-      expect during == earlier or during == run_command(command)
-    }
-  })
-}
-
 table Log | path: Path {
   a       | "a"
   b       | "b"
@@ -234,14 +146,77 @@ table Log | path: Path {
 
 // What other jobs do to files.
 type Change =
-  | append(Log)
+  | append(Log)  // Adds a new record.
   | join(from: Log, to: Log)
+  | copy_over(from: Log, to: Log)
+  | rename(from: Log, to: Log)
   | swap(Log, Log)
-  | replace(Log)
-  | rewrite(Log)
+  | replace(Log)  // Moves a new file over it.
+  | rewrite(Log)  // Writes over its bytes.
   | empty(Log)
   | remove(Log)
   | switch_link
+
+fn append(path: Path, contents: [u8]) { file_details.append(path, contents, 0o644) }
+
+// Writing to a file that has been removed creates it. Any other change to it does nothing.
+fn make(change: Change) {
+  newest = packed("f", 1, 50_000, 3000)
+  match change {
+    :append(log) => append(log.path, newest)
+    :join(from, to) => append(to.path, io.read(from.path))
+    :copy_over(from, to) => io.open_to_write(to.path).write_at(0, io.read(from.path))
+    :rename(from, to) => io.rename(from.path, to.path)
+    :swap(one, other) => { _ = io.swap(one.path, other.path) }
+    :replace(log) => io.save(log.path, newest)
+    :rewrite(log) => io.open_to_write(log.path).write_at(0, newest)
+    :empty(log) => io.open_to_write(log.path).resize(0)
+    :remove(log) => io.remove(log.path)
+    :switch_link => { _ = io.swap("cur", "next") }
+  } catch io.Error { reason: :missing, .. } {}
+}
+
+// In these, `a` is the current log, and `b` is an older one.
+const usual_jobs: List<List<Change>> = [
+  [:append(:a)],
+  [:rename(:a, :b), :append(:a)],
+  [:rename(:a, :b), :empty(:a)],
+  [:copy_over(:a, :b), :empty(:a)],
+  [:join(:a, :b), :empty(:a)],
+  [:join(:a, :b), :remove(:a)],
+  [:remove(:a), :append(:a), :remove(:b), :append(:b)],  // The new files get the same inodes.
+  [:replace(:a)],
+  [:remove(:b)],
+]
+
+test "a report is of the files as they were before a change or after it, and never a mix"
+    with scenarios {
+  job = each(usual_jobs)
+  command = each("a b", "b a")
+  operation = each(1..=32)
+  with_tool(() => {
+    write_file("a", packed("f", 1, 1000, 100))
+    write_file("b", packed("f", 1, 5_000_000, 7))
+    earlier = run_command(command)
+    (during, changed) = sim.pause_at_file_operation(
+      operation,
+      1m,
+      () => run_command(command),
+      _ => {
+        for change in job { make(change) }
+      },
+    )
+
+    if operation == 32 { expect changed is none }  // So no operation was left out.
+
+    if during.exit_code == 2 {
+      // A file that the platform is still adding to has to get its report.
+      expect during.stdout == "" and changed is not none and job != [:append(:a)]
+    } else {
+      expect during == earlier or during == run_command(command)
+    }
+  })
+}
 
 // Each file has its own count, so a report's total shows which were read.
 fn write_logs() {
@@ -252,23 +227,6 @@ fn write_logs() {
   for gate in 0..4 { write_file("gate{gate}", "") }
   file_details.make_symlink("v1", "cur")
   file_details.make_symlink("v2", "next")
-}
-
-fn append(path: Path, contents: [u8]) { file_details.append(path, contents, 0o644) }
-
-// A change to a file that has been removed does nothing.
-fn make(change: Change) {
-  newest = packed("f", 1, 50_000, 3000)
-  match change {
-    :append(log) => append(log.path, newest)
-    :join(from, to) => append(to.path, io.read(from.path))
-    :swap(one, other) => { _ = io.swap(one.path, other.path) }
-    :replace(log) => io.save(log.path, newest)
-    :rewrite(log) => io.open_to_write(log.path).write_at(0, newest)
-    :empty(log) => io.open_to_write(log.path).resize(0)
-    :remove(log) => io.remove(log.path)
-    :switch_link => { _ = io.swap("cur", "next") }
-  } catch io.Error { reason: :missing, .. } {}
 }
 
 fn is_refusal_of_a_log(outcome: CommandResult) -> Bool {
@@ -291,6 +249,10 @@ fn run_with_gates(meanwhile: fn(Int)) -> CommandResult {
   tool = start_command(gated_logs)
   scenarios.wait(1s)
 
+  // A run passes every gate several times before it reads a record, as it notes the files' sizes
+  // and checksums. Only one path can be stalled at a time, and with none the run would go to its
+  // end. So the stall is moved around the gates, one step ahead of the run, until it has read
+  // `first`.
   var turn = 0
   while OldCodec.decode.calls.size == decoded and tool.exit_code() is none {
     turn += 1
