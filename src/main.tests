@@ -10,10 +10,10 @@ import ./old_codec { OldCodec, OldRecord, Timing }
 
 fn with_tool(scene: fn()) { scenarios.run(main, autostart: false, scene) }
 
-fn packed(function: Str, generation: u8, micros: Int, requests: u64) -> List<u8> {
-  OldCodec.encode(function, generation, [Timing { micros, requests }]) catch _ {
-    panic("the record is valid")
-  }
+// Packs one record from pairs of a time in microseconds and a number of requests.
+fn packed(function: Str, generation: u8, pairs: [(Int, u64)]) -> List<u8> {
+  timings = pairs.map(((micros, requests)) => Timing { micros, requests })
+  OldCodec.encode(function, generation, timings) catch _ { panic("the record is valid") }
 }
 
 fn refusal(exit_code: u8, message: Str) -> CommandResult {
@@ -23,9 +23,9 @@ fn refusal(exit_code: u8, message: Str) -> CommandResult {
 test "three generations give one report, in any order" with scenarios {
   with_tool(() => {
     write_file("goals", "pay p99 250ms\n")
-    write_file("a", packed("pay", 1, 10_000, 60))
-    write_file("b", packed("pay", 2, 250_000, 39))
-    write_file("c", packed("pay", 3, 300_000, 1))
+    write_file("a", packed("pay", 1, [(10_000, 60)]))
+    write_file("b", packed("pay", 2, [(250_000, 39)]))
+    write_file("c", packed("pay", 3, [(300_000, 1)]))
     stdout = """
       pay: met
         requests   100
@@ -48,9 +48,9 @@ test "three generations give one report, in any order" with scenarios {
 test "the exit code is the worst verdict" with scenarios {
   with_tool(() => {
     write_file("goals", "* p99 250ms\n")
-    write_file("met", packed("fast", 1, 1000, 1))
-    write_file("unknown", packed("close", 1, 200_000, 1))
-    write_file("missed", packed("slow", 1, 256_000, 1))
+    write_file("met", packed("fast", 1, [(1000, 1)]))
+    write_file("unknown", packed("close", 1, [(200_000, 1)]))
+    write_file("missed", packed("slow", 1, [(256_000, 1)]))
     expect run_command("-t goals met").exit_code == 0
     expect run_command("-t goals met unknown").exit_code == 3
     expect run_command("-t goals met unknown missed").exit_code == 1
@@ -63,7 +63,8 @@ test "the exit code is the worst verdict" with scenarios {
 test "a counter that the recorder filled is flagged in every generation" with scenarios {
   with_tool(() => {
     for generation in Generation.all {
-      input = packed("f", generation.number, 0, 1 << 40) + packed("f", generation.number, 0, 1)
+      input =
+        packed("f", generation.number, [(0, 1 << 40)]) + packed("f", generation.number, [(0, 1)])
       expect run_command("", input).stdout.count("SATURATED") == 1
     }
   })
@@ -95,7 +96,7 @@ test "a second targets file is refused, since it would hide the first one's miss
   with_tool(() => {
     write_file("strict", "f p99 1ms\n")
     write_file("lax", "* p99 1h\n")
-    expect run_command("-t strict --targets lax", packed("f", 1, 10_000, 1))
+    expect run_command("-t strict --targets lax", packed("f", 1, [(10_000, 1)]))
       == refusal(2, "--targets was given twice (see --help)")
   })
 }
@@ -161,7 +162,7 @@ fn append(path: Path, contents: [u8]) { file_details.append(path, contents, 0o64
 
 // Writing to a file that has been removed creates it. Any other change to it does nothing.
 fn make(change: Change) {
-  newest = packed("f", 1, 50_000, 3000)
+  newest = packed("f", 1, [(50_000, 3000)])
   match change {
     :append(log) => append(log.path, newest)
     :join(from, to) => append(to.path, io.read(from.path))
@@ -195,8 +196,8 @@ test "a report is of the files as they were before a change or after it, and nev
   command = each("a b", "b a")
   operation = each(1..=32)
   with_tool(() => {
-    write_file("a", packed("f", 1, 1000, 100))
-    write_file("b", packed("f", 1, 5_000_000, 7))
+    write_file("a", packed("f", 1, [(1000, 100)]))
+    write_file("b", packed("f", 1, [(5_000_000, 7)]))
     earlier = run_command(command)
     (during, changed) = sim.pause_at_file_operation(
       operation,
@@ -221,7 +222,7 @@ test "a report is of the files as they were before a change or after it, and nev
 // Each file has its own count, so a report's total shows which were read.
 fn write_logs() {
   for at, name in ["first", "a", "b", "v1/c", "v2/c"] {
-    write_file(name, packed("f", 1, 1000, u64(4).pow(at)))
+    write_file(name, packed("f", 1, [(1000, u64(4).pow(at))]))
   }
 
   for gate in 0..4 { write_file("gate{gate}", "") }
@@ -367,7 +368,7 @@ test "an unfinished record isn't excused by what takes its place" with scenarios
   change = each(Change.replace(:b), :rewrite(:b), :remove(:b), :append(:b))
   with_tool(() => {
     write_logs()
-    write_file("b", packed("f", 1, 1000, 7)[..20])
+    write_file("b", packed("f", 1, [(1000, 7)])[..20])
     expect is_refusal_of_a_log(run_with_gates(gate => if gate == 3 { make(change) }))
   })
 }
@@ -394,7 +395,8 @@ type Requests = List<(Generation, u16)> where it.size > 0
 test "a verdict never contradicts the real times" (requests: Requests, limit_ms: u16)
     with scenarios {
   is_met = requests.count(((_, ms)) => ms <= limit_ms) * 4 >= requests.size * 3
-  input = requests.flat_map(((generation, ms)) => packed("f", generation.number, Int(ms) * 1000, 1))
+  input =
+    requests.flat_map(((generation, ms)) => packed("f", generation.number, [(Int(ms) * 1000, 1)]))
   with_tool(() => {
     write_file("goals", "f p75 {limit_ms}ms")
     code = run_command("-t goals", input).exit_code
@@ -420,13 +422,13 @@ test "each target has its own verdict, and a miss counts wherever it's listed" w
 
       """
 
-    expect run_command("-t goals", packed("f", 1, 1000, 95) + packed("f", 1, 20_000, 5))
+    expect run_command("-t goals", packed("f", 1, [(1000, 95)]) + packed("f", 1, [(20_000, 5)]))
       == CommandResult { exit_code: 1, stdout }
   })
 }
 
 test "every counter at its limit is flagged" with scenarios {
-  input = Generation.all.flat_map(generation => packed("f", generation.number, 0, 1 << 40))
+  input = Generation.all.flat_map(generation => packed("f", generation.number, [(0, 1 << 40)]))
   with_tool(() => {
     stdout = run_command("", input).stdout
     expect stdout.lines().filter(line => line.contains("SATURATED")) == [
@@ -500,20 +502,30 @@ test "the help lists --explain, which may be repeated like any flag" with scenar
   })
 }
 
+// Both runs get the same random records, which may be cut short, the same random targets, and the
+// same one of `other_options`.
+fn run_without_and_with(
+  flag: Str,
+  other_options: [Str],
+  seed: u64,
+) -> (CommandResult, CommandResult) {
+  var rng = random.new(seed)
+  var input = List.filled_by(rng.below(13), _ => random_record(edit rng)).join([])
+  if rng.below(4) == 0 { input.truncate(rng.below(input.size + 1)) }
+  lines = List.filled_by(rng.below(8), _ => random_line(edit rng))
+  write_file("goals", lines.map(line => line.text()).join(""))
+  options = other_options[rng.below(other_options.size)]
+  (run_command(options, input), run_command("{flag} {options}", input))
+}
+
 fn is_added_by_explain(line: Str) -> Bool {
   line.starts_with("    ") or line.starts_with("targets in doubt: ")
 }
 
 test "--explain only adds lines, even if the input is damaged" (seed: u64) with scenarios {
-  var rng = random.new(seed)
-  var input = List.filled_by(rng.below(13), _ => random_record(edit rng)).join([])
-  if rng.below(4) == 0 { input.truncate(rng.below(input.size + 1)) }
-  lines = List.filled_by(rng.below(8), _ => random_line(edit rng))
-  options = pick(edit rng, ["", "-b", "-t goals", "-t goals -b", "-t gone"])
   with_tool(() => {
-    write_file("goals", lines.map(line => line.text()).join(""))
-    plain = run_command(options, input)
-    explained = run_command("--explain {options}", input)
+    (plain, explained) =
+      run_without_and_with("--explain", ["", "-b", "-t goals", "-t goals -b", "-t gone"], seed)
     kept = explained.stdout.lines().filter(line => not is_added_by_explain(line))
     expect plain == CommandResult { ..explained, stdout: kept.map(line => "{line}\n").join("") }
     if plain.exit_code == 2 { expect explained == plain }
@@ -523,7 +535,7 @@ test "--explain only adds lines, even if the input is damaged" (seed: u64) with 
 test "each target row in doubt is counted, and any saturated counter counts against it"
     with scenarios {
   // Missed requests could only be fast, and the target would be in doubt without them.
-  input = packed("f", 1, 0, 65_535) + packed("f", 2, 60_000, 1)
+  input = packed("f", 1, [(0, 65_535)]) + packed("f", 2, [(60_000, 1)])
   with_tool(() => {
     write_file("goals", "f p100 70ms\n".repeat(1000) + "f p50 70ms\n")
     expect run_command("-e -t goals", input).stdout.lines().last()
@@ -531,18 +543,10 @@ test "each target row in doubt is counted, and any saturated counter counts agai
   })
 }
 
-// Packs one record from pairs of a time and a number of requests.
-fn packed_all(function: Str, generation: u8, pairs: [(Int, u64)]) -> List<u8> {
-  OldCodec.encode(function, generation, pairs.map(((micros, requests)) => Timing {
-    micros,
-    requests,
-  }))
-}
-
 test "--explain shows how close a target was, but not from a cut file" with scenarios {
   input = concat([
-    packed_all("pay", 1, [(8000, 274), (32_000, 104), (512_000, 1)]),
-    packed_all("pay", 1, [(8000, 9476), (32_000, 116), (512_000, 29)]),
+    packed("pay", 1, [(8000, 9000), (32_000, 200), (512_000, 20)]),
+    packed("pay", 1, [(8000, 750), (32_000, 20), (512_000, 10)]),
   ])
 
   with_tool(() => {
@@ -577,15 +581,8 @@ test "--explain shows how close a target was, but not from a cut file" with scen
 }
 
 test "a target is met with nothing left, and missed by one request" with scenarios {
-  input = concat([
-    packed_all("exact", 2, [(10_001, 62)]),
-    packed_all("exact", 2, [(10_001, 54), (100_001, 2)]),
-    packed_all("exact", 2, [(10_001, 82)]),
-    packed_all("short", 2, [(10_001, 92)]),
-    packed_all("short", 2, [(10_001, 57), (100_001, 2)]),
-    packed_all("short", 2, [(10_001, 48)]),
-  ])
-
+  input = packed("exact", 2, [(10_001, 198), (100_001, 2)])
+    + packed("short", 2, [(10_001, 197), (100_001, 2)])
   with_tool(() => {
     write_file("targets", "* p99 100ms\n")
     stdout = """
@@ -624,14 +621,9 @@ test "a target is met with nothing left, and missed by one request" with scenari
 
 test "each generation has its own doubt row" with scenarios {
   input = concat([
-    packed_all("cart", 3, [(8192, 33), (81_920, 5)]),
-    packed_all("cart", 3, [(8192, 22), (81_920, 1)]),
-    packed_all("cart", 3, [(8192, 5), (81_920, 1)]),
-    packed_all("cart", 2, [(10_001, 4)]),
-    packed_all("cart", 2, [(10_001, 4)]),
-    packed_all("cart", 2, [(10_001, 32), (50_001, 8)]),
-    packed_all("cart", 1, [(8000, 39), (64_000, 2), (256_000, 4)]),
-    packed_all("cart", 1, [(8000, 36), (64_000, 3), (256_000, 1)]),
+    packed("cart", 3, [(8192, 60), (81_920, 7)]),
+    packed("cart", 2, [(10_001, 40), (50_001, 8)]),
+    packed("cart", 1, [(8000, 75), (64_000, 5), (256_000, 5)]),
   ])
 
   with_tool(() => {
@@ -671,13 +663,7 @@ test "each generation has its own doubt row" with scenarios {
 }
 
 test "a limit at the top of a bucket leaves no doubt, and one at the bottom does" with scenarios {
-  input = concat([
-    packed_all("edge", 1, [(32_000, 7), (64_000, 14)]),
-    packed_all("edge", 1, [(32_000, 29), (64_000, 12)]),
-    packed_all("edge", 1, [(32_000, 4), (64_000, 3)]),
-    packed_all("edge", 1, [(32_000, 20), (64_000, 11)]),
-  ])
-
+  input = packed("edge", 1, [(32_000, 60), (64_000, 40)])
   with_tool(() => {
     write_file("targets", "edge p50 63.999ms\nedge p50 64ms\nedge p100 127.999ms\n")
     write_file("day.lh", input)
@@ -717,11 +703,7 @@ test "a limit at the top of a bucket leaves no doubt, and one at the bottom does
 
 test "the first bucket and the last can be in doubt, but a missed target isn't counted"
     with scenarios {
-  input = concat([
-    packed_all("batch", 1, [(0, 5), (2_048_000, 1048), (4_096_000, 6)]),
-    packed_all("batch", 1, [(0, 15), (2_048_000, 6952), (4_096_000, 1294)]),
-  ])
-
+  input = packed("batch", 1, [(0, 20), (2_048_000, 8000), (4_096_000, 1300)])
   with_tool(() => {
     write_file("targets", "batch p99 10s\nbatch p99.9 0s\n")
     write_file("day.lh", input)
@@ -756,11 +738,7 @@ test "the first bucket and the last can be in doubt, but a missed target isn't c
 }
 
 test "nothing is explained without requests or without a target" with scenarios {
-  input = concat([
-    packed_all("free", 2, [(10_001, 17), (50_001, 2)]),
-    packed_all("free", 2, [(10_001, 33), (50_001, 7)]),
-  ])
-
+  input = packed("free", 2, [(10_001, 50), (50_001, 9)])
   with_tool(() => {
     write_file("targets", "gone p99 1s\nidle p99 1s\n")
     write_file("day.lh", input)
@@ -792,11 +770,7 @@ test "nothing is explained without requests or without a target" with scenarios 
 }
 
 test "a target that's met still shows its doubt" with scenarios {
-  input = concat([
-    packed_all("api", 3, [(8192, 94), (81_920, 2), (393_216, 1)]),
-    packed_all("api", 3, [(8192, 26), (81_920, 2)]),
-  ])
-
+  input = packed("api", 3, [(8192, 120), (81_920, 4), (393_216, 1)])
   with_tool(() => {
     write_file("targets", "api p95 90ms\n")
     write_file("day.lh", input)
@@ -825,7 +799,7 @@ test "a target that's met still shows its doubt" with scenarios {
 }
 
 test "a saturated counter leaves open the ends that it could move" with scenarios {
-  input = packed("resize", 3, 40_000, 9_000_000) + packed("resize", 1, 300_000, 70_000)
+  input = packed("resize", 3, [(40_000, 9_000_000)]) + packed("resize", 1, [(300_000, 70_000)])
   with_tool(() => {
     write_file("targets", "* p99 100ms\n* p99 1s\n* p99 300ms\n* p100 100ms\n")
     stdout = """
@@ -876,7 +850,7 @@ test "the help lists --problems" with scenarios {
 
 test "--problems still flags a saturated counter of a function that met its targets"
     with scenarios {
-  input = packed("busy", 1, 1000, 65_535) + packed("nearly", 1, 1000, 65_534)
+  input = packed("busy", 1, [(1000, 65_535)]) + packed("nearly", 1, [(1000, 65_534)])
   with_tool(() => {
     write_file("targets", "* p99 100ms\n")
     stdout = """
@@ -899,35 +873,19 @@ test "--problems still flags a saturated counter of a function that met its targ
 
 // Each has 100 requests. Against p99 100ms, auth and pay meet it, cart misses it and mail can't be
 // judged.
-fn auth_records() -> List<u8> {
-  packed_all("auth", 2, [(5001, 3), (10_001, 38)])
-    + packed_all("auth", 2, [(5001, 27), (10_001, 32)])
-}
+fn auth_record() -> List<u8> { packed("auth", 2, [(5001, 30), (10_001, 70)]) }
 
-fn cart_records() -> List<u8> {
-  concat([
-    packed_all("cart", 2, [(5001, 19), (10_001, 51), (250_001, 5)]),
-    packed_all("cart", 2, [(5001, 1), (10_001, 24)]),
-  ])
-}
+fn cart_record() -> List<u8> { packed("cart", 2, [(5001, 20), (10_001, 75), (250_001, 5)]) }
 
-fn mail_records() -> List<u8> {
-  packed_all("mail", 1, [(8000, 57), (64_000, 38)])
-    + packed_all("mail", 1, [(8000, 3), (64_000, 2)])
-}
+fn mail_record() -> List<u8> { packed("mail", 1, [(8000, 60), (64_000, 40)]) }
 
-fn pay_records() -> List<u8> {
-  concat([
-    packed_all("pay", 2, [(5001, 16), (10_001, 59)]),
-    packed_all("pay", 2, [(5001, 4), (10_001, 20), (250_001, 1)]),
-  ])
-}
+fn pay_record() -> List<u8> { packed("pay", 2, [(5001, 20), (10_001, 79), (250_001, 1)]) }
 
 test "--problems lists the functions that didn't meet their targets, and counts them all"
     with scenarios {
   with_tool(() => {
     write_file("targets", "* p99 100ms\n")
-    write_file("day.lh", concat([auth_records(), cart_records(), mail_records(), pay_records()]))
+    write_file("day.lh", concat([auth_record(), cart_record(), mail_record(), pay_record()]))
     stdout = """
       cart: missed
         requests   100
@@ -955,7 +913,7 @@ test "--problems lists the functions that didn't meet their targets, and counts 
 }
 
 test "with no problems, the output starts with the summary" with scenarios {
-  input = auth_records() + pay_records()
+  input = auth_record() + pay_record()
   with_tool(() => {
     write_file("targets", "* p99 100ms\n")
     summary = "2 met, 0 missed, 0 can't be judged\n"
@@ -971,7 +929,7 @@ test "with no problems, the output starts with the summary" with scenarios {
 test "--problems lists a section whole, with the targets that were met" with scenarios {
   with_tool(() => {
     write_file("targets", "auth p50 25ms\nauth p99 100ms\ncart p50 25ms\ncart p99 100ms\n")
-    write_file("day.lh", concat([auth_records(), cart_records(), pay_records()]))
+    write_file("day.lh", concat([auth_record(), cart_record(), pay_record()]))
     stdout = """
       cart: missed
         requests   100
@@ -999,12 +957,7 @@ test "--problems lists a section whole, with the targets that were met" with sce
 }
 
 test "--problems lists a function with no records, and one with no target" with scenarios {
-  input = concat([
-    auth_records(),
-    packed_all("new", 2, [(5001, 10), (10_001, 9)]),
-    packed_all("new", 2, [(5001, 10), (10_001, 21)]),
-  ])
-
+  input = auth_record() + packed("new", 2, [(5001, 20), (10_001, 30)])
   with_tool(() => {
     write_file("targets", "auth p99 100ms\ngone p99 100ms\n")
     write_file("day.lh", input)
@@ -1032,7 +985,7 @@ test "--problems lists a function with no records, and one with no target" with 
 test "--buckets and --explain add their rows to the sections that --problems lists" with scenarios {
   with_tool(() => {
     write_file("targets", "* p99 100ms\n")
-    write_file("day.lh", concat([auth_records(), mail_records(), pay_records()]))
+    write_file("day.lh", concat([auth_record(), mail_record(), pay_record()]))
     stdout = """
       mail: can't be judged
         requests   100
@@ -1059,12 +1012,12 @@ test "--buckets and --explain add their rows to the sections that --problems lis
 }
 
 test "--problems still checks the records of a function that it would leave out" with scenarios {
-  input = concat([auth_records(), pay_records(), auth_records()])
+  input = concat([auth_record(), pay_record(), auth_record()])
   with_tool(() => {
     write_file("targets", "* p99 100ms\n")
     write_file("day.lh", input[..input.size - 2])
     expect run_command("-p -t targets day.lh")
-      == refusal(2, "day.lh: byte 87: the record is cut short")
+      == refusal(2, "day.lh: byte 37: the record is cut short")
   })
 }
 
@@ -1074,17 +1027,13 @@ fn is_left_out_by_problems(section: Str) -> Bool {
 
 test "--problems only removes whole sections, even if the input is damaged" (seed: u64)
     with scenarios {
-  var rng = random.new(seed)
-  var input = List.filled_by(rng.below(13), _ => random_record(edit rng)).join([])
-  if rng.below(4) == 0 { input.truncate(rng.below(input.size + 1)) }
-  lines = List.filled_by(rng.below(8), _ => random_line(edit rng))
-  options =
-    pick(edit rng, ["-t goals", "-t goals -b", "-t goals -e", "-t goals -b -e", "", "-t gone"])
   with_tool(() => {
-    write_file("goals", lines.map(line => line.text()).join(""))
-    whole = run_command(options, input)
+    (whole, problems) = run_without_and_with(
+      "--problems",
+      ["-t goals", "-t goals -b", "-t goals -e", "-t goals -b -e", "", "-t gone"],
+      seed,
+    )
     kept = whole.stdout.split_text("\n\n").filter(section => not is_left_out_by_problems(section))
-    expect run_command("--problems {options}", input)
-      == CommandResult { ..whole, stdout: kept.join("\n\n") }
+    expect problems == CommandResult { ..whole, stdout: kept.join("\n\n") }
   })
 }
