@@ -101,7 +101,7 @@ fn run(options: Options) -> Verdict {
   report.overall(sections)
 }
 
-fn main() -> u8 {
+pub fn main() -> u8 {
   // What's printed is a true report on the files that the command line names.
   claim before print_report(sections, explains, only_problems) {
     any cli.read<Options>(_, _, _, _, _) returned options {
