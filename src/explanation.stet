@@ -5,10 +5,9 @@ import ./bucket {
   Bucket, Count, Span, count_in, is_saturated_in, possibly_within, surely_within, total,
 }
 import ./histogram { Histogram }
+import ./history { History, could_have_happened }
 import ./layout { Generation }
-import ./percentile {
-  Percent, SixPlaces, could_have_happened, is_enough, rank_of, units_in_whole, within,
-}
+import ./percentile { Percent, SixPlaces, is_enough, rank_of, units_in_whole }
 import ./verdict { Limit, Target, Verdict, verdict_on }
 
 // Both ends are included. An end is none if a saturated counter could take it past any number.
@@ -58,12 +57,9 @@ spec fn Measure.of_counts(self, fast: Int, requests: Int, percent: Percent) -> I
   }
 }
 
-// How long each request took, by bucket. As `spec data`, it can hold any number of requests.
-spec data History { times: List<List<Int>> }
-
-// The true value, if `times` is how long each request really took.
-spec fn Measure.of(self, times: [List<Int>], target: Target) -> Int {
-  @of_counts(within(times, target.limit), times.sum(group => group.size), target.percent)
+// The true value, if `real` is what happened.
+spec fn Measure.of(self, real: History, target: Target) -> Int {
+  @of_counts(real.within(target.limit), real.requests(), target.percent)
 }
 
 // The measure could be at or below a bound exactly when `least` is. So nothing that could have
@@ -72,7 +68,7 @@ spec fn Measure.has_least(self, least: Int?, buckets: [Bucket], target: Target) 
   opaque
   every bound: Int {
     (if least is some(end) { end <= bound } else { true }) == any real: History {
-      could_have_happened(real.times, buckets) and @of(real.times, target) <= bound
+      could_have_happened(real, buckets) and @of(real, target) <= bound
     }
   }
 }
@@ -81,7 +77,7 @@ spec fn Measure.has_greatest(self, greatest: Int?, buckets: [Bucket], target: Ta
   opaque
   every bound: Int {
     (if greatest is some(end) { end >= bound } else { true }) == any real: History {
-      could_have_happened(real.times, buckets) and @of(real.times, target) >= bound
+      could_have_happened(real, buckets) and @of(real, target) >= bound
     }
   }
 }

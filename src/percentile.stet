@@ -4,6 +4,7 @@ part proofs/percentile
 
 import ./bucket { Bucket, Count, Micros, Span, possibly_within, surely_within, total }
 import ./histogram { Histogram }
+import ./history { History, could_have_happened }
 
 pub type SixPlaces = Decimal(6)
 pub type Percent = SixPlaces where 0 < it <= 100
@@ -15,23 +16,9 @@ pub fn parse(text: Str) -> Percent? { Percent.of(try SixPlaces.read(try text.str
 
 pub fn label(percent: Percent) -> Text { "p{percent.text().without_trailing_zeros()}" }
 
-// `times` has, for each bucket, how long each of its requests really took.
-pub spec fn could_have_happened(times: [List<Int>], buckets: [Bucket]) -> Bool {
-  times.size == buckets.size and every at, bucket in buckets { fits(times[at], bucket) }
-}
-
-spec fn fits(times: [Int], bucket: Bucket) -> Bool {
-  (times.size == bucket.count or (bucket.is_saturated and times.size > bucket.count))
-    and every time in times { bucket.span.low <= time <= bucket.span.high }
-}
-
 // At least `percent` of the requests took no longer than `limit`.
-pub spec fn holds(times: [List<Int>], percent: Percent, limit: Int) -> Bool {
-  is_enough(within(times, limit), times.sum(group => group.size), percent)
-}
-
-pub spec fn within(times: [List<Int>], limit: Int) -> Int {
-  times.sum(group => group.count(time => time <= limit))
+pub spec fn holds(real: History, percent: Percent, limit: Int) -> Bool {
+  is_enough(real.within(limit), real.requests(), percent)
 }
 
 pub spec fn is_enough(part: Int, whole: Int, percent: Percent) -> Bool {
@@ -54,9 +41,9 @@ pub spec fn holds_at_best(buckets: [Bucket], percent: Percent, limit: Int) -> Bo
 
 // The true percentile is inside `span`, wherever the requests fell.
 pub spec fn encloses(span: Span, buckets: [Bucket], percent: Percent) -> Bool {
-  every times: List<List<Int>>, limit: Int {
-    if could_have_happened(times, buckets) {
-      if holds(times, percent, limit) { limit >= span.low } else { limit < span.high }
+  every real: History, limit: Int {
+    if could_have_happened(real, buckets) {
+      if holds(real, percent, limit) { limit >= span.low } else { limit < span.high }
     }
   }
 }

@@ -6,6 +6,7 @@ import ./bucket { Bucket, Micros, Span, count_in, is_saturated_in, total, unboun
 import ./explanation { CountRange, Doubt, Explanation, ShareRange, explain }
 import ./fleet { Fleet, buckets_of, has_function }
 import ./histogram { Histogram }
+import ./history { History, could_have_happened }
 import ./layout { Generation }
 import ./percentile { Percent, SixPlaces, encloses, is_best_to_worst }
 import ./record { Record }
@@ -187,16 +188,16 @@ fn targets_in_doubt(all: [Section], cause: Cause) -> Int {
 
 // If all is called met, then every function has a target, and kept each of them wherever its
 // requests fell.
-pub proof fn all_met_hides_no_miss(all: Fleet, goals: Targets, function: Text, times: [List<Int>]) {
+pub proof fn all_met_hides_no_miss(all: Fleet, goals: Targets, function: Text, real: History) {
   require all_met(all.records, goals), is_reported(function, all.records, goals)
-  require percentile.could_have_happened(times, buckets_of(all.records, function))
+  require could_have_happened(real, buckets_of(all.records, function))
 
   claim not goals.for_function(function).is_empty()
   claim every target in goals.for_function(function) {
-    percentile.holds(times, target.percent, target.limit)
+    percentile.holds(real, target.percent, target.limit)
   } by {
     percentile.truth_is_between(
-      times,
+      real,
       buckets_of(all.records, function),
       target.percent,
       target.limit,
@@ -210,15 +211,15 @@ pub proof fn leaving_out_hides_nothing(
   section: Section,
   buckets: [Bucket],
   goals: [Target],
-  times: [List<Int>],
+  real: History,
 ) {
   require section.describes(buckets, goals), not section.needs_attention()
-  require percentile.could_have_happened(times, buckets)
+  require could_have_happened(real, buckets)
 
   claim total(buckets) > 0 and not goals.is_empty()
   claim every bucket in buckets { not bucket.is_saturated }
-  claim every target in goals { percentile.holds(times, target.percent, target.limit) } by {
-    percentile.truth_is_between(times, buckets, target.percent, target.limit)
+  claim every target in goals { percentile.holds(real, target.percent, target.limit) } by {
+    percentile.truth_is_between(real, buckets, target.percent, target.limit)
   }
 }
 

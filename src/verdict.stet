@@ -1,7 +1,8 @@
 // Decides whether a function met its targets.
 import ./bucket { Bucket, Micros, total, unbounded }
 import ./histogram { Histogram }
-import ./percentile { Percent, could_have_happened, holds, holds_at_best, holds_at_worst }
+import ./history { History, could_have_happened }
+import ./percentile { Percent, holds, holds_at_best, holds_at_worst }
 
 pub type Limit = Micros where it < unbounded
 
@@ -30,9 +31,9 @@ pub spec fn verdict_on_all(buckets: [Bucket], targets: [Target]) -> Verdict {
 // Wherever the requests fell within their buckets, a function that's called met kept all of its
 // targets, and one that's called missed didn't.
 pub spec fn Verdict.is_true_of(self, buckets: [Bucket], targets: [Target]) -> Bool {
-  every times: List<List<Int>> {
-    if self != :unknown and could_have_happened(times, buckets) {
-      (self == :met) == every target in targets { holds(times, target.percent, target.limit) }
+  every real: History {
+    if self != :unknown and could_have_happened(real, buckets) {
+      (self == :met) == every target in targets { holds(real, target.percent, target.limit) }
     }
   }
 }
@@ -41,9 +42,9 @@ pub fn judge(merged: Histogram, target: Target) -> Verdict {
   claim result == verdict_on(merged.added, target)
 
   // A verdict is true wherever the requests fell within their buckets.
-  claim every times: List<List<Int>> {
-    if result != :unknown and could_have_happened(times, merged.added) {
-      holds(times, target.percent, target.limit) == (result == :met)
+  claim every real: History {
+    if result != :unknown and could_have_happened(real, merged.added) {
+      holds(real, target.percent, target.limit) == (result == :met)
     }
   }
 

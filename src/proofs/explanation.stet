@@ -2,8 +2,8 @@ part of explanation
 
 // Each request is at the top of its bucket if `is_slowest`, and else at the bottom. Each saturated
 // counter that this puts on that side of the limit has missed some more.
-spec fn extreme(buckets: [Bucket], limit: Int, is_slowest: Bool, missed: Int) -> [List<Int>] {
-  buckets.map(bucket => extreme_in(bucket, limit, is_slowest, missed))
+spec fn extreme(buckets: [Bucket], limit: Int, is_slowest: Bool, missed: Int) -> History {
+  History { times: buckets.map(bucket => extreme_in(bucket, limit, is_slowest, missed)) }
 }
 
 spec fn extreme_in(bucket: Bucket, limit: Int, is_slowest: Bool, missed: Int) -> List<Int> {
@@ -30,10 +30,10 @@ spec fn hides_fast(buckets: [Bucket], limit: Int) -> Bool {
 proof fn slowest_can_happen(buckets: [Bucket], limit: Int, missed: Int) {
   require missed >= 0
 
-  spec times = extreme(buckets, limit, true, missed)
-  spec requests = times.sum(group => group.size)
-  claim could_have_happened(times, buckets)
-  claim within(times, limit) == surely_within(buckets, limit)
+  spec real = extreme(buckets, limit, true, missed)
+  spec requests = real.requests()
+  claim could_have_happened(real, buckets)
+  claim real.within(limit) == surely_within(buckets, limit)
   claim if hides_slow(buckets, limit) {
     requests >= total(buckets) + missed
   } else {
@@ -50,10 +50,10 @@ proof fn slowest_can_happen(buckets: [Bucket], limit: Int, missed: Int) {
 proof fn fastest_can_happen(buckets: [Bucket], limit: Int, missed: Int) {
   require missed >= 0
 
-  spec times = extreme(buckets, limit, false, missed)
-  spec requests = times.sum(group => group.size)
-  claim could_have_happened(times, buckets)
-  claim requests - within(times, limit) == total(buckets) - possibly_within(buckets, limit)
+  spec real = extreme(buckets, limit, false, missed)
+  spec requests = real.requests()
+  claim could_have_happened(real, buckets)
+  claim requests - real.within(limit) == total(buckets) - possibly_within(buckets, limit)
   claim if hides_fast(buckets, limit) {
     requests >= total(buckets) + missed
   } else {
@@ -67,15 +67,14 @@ proof fn fastest_can_happen(buckets: [Bucket], limit: Int, missed: Int) {
   }
 }
 
-proof fn real_total(times: [List<Int>], buckets: [Bucket]) {
-  require could_have_happened(times, buckets)
+proof fn real_total(real: History, buckets: [Bucket]) {
+  require could_have_happened(real, buckets)
 
-  claim times.sum(group => group.size) >= total(buckets)
-  claim times.sum(group => group.size) == total(buckets)
-    or any bucket in buckets { bucket.is_saturated }
+  claim real.requests() >= total(buckets)
+  claim real.requests() == total(buckets) or any bucket in buckets { bucket.is_saturated }
 
   if buckets.size > 0 {
-    real_total(times[..buckets.size - 1], buckets[..buckets.size - 1])
+    real_total(real.without_last_bucket(), buckets[..buckets.size - 1])
   }
 }
 
@@ -150,17 +149,15 @@ proof fn least_is_exact(measure: Measure, least: Int?, buckets: [Bucket], target
   claim measure.has_least(least, buckets, target)
 
   prove every real: History {
-    if could_have_happened(real.times, buckets) and least is some(end) {
-      end <= measure.of(real.times, target)
-    }
+    if could_have_happened(real, buckets) and least is some(end) { end <= measure.of(real, target) }
   } by {
-    nothing_is_below(measure, least, real.times, buckets, target)
+    nothing_is_below(measure, least, real, buckets, target)
   }
 
   prove every bound: Int {
     if (if least is some(end) { end <= bound } else { true }) {
       any real: History {
-        could_have_happened(real.times, buckets) and measure.of(real.times, target) <= bound
+        could_have_happened(real, buckets) and measure.of(real, target) <= bound
       }
     }
   } by {
@@ -174,17 +171,17 @@ proof fn greatest_is_exact(measure: Measure, greatest: Int?, buckets: [Bucket], 
   claim measure.has_greatest(greatest, buckets, target)
 
   prove every real: History {
-    if could_have_happened(real.times, buckets) and greatest is some(end) {
-      end >= measure.of(real.times, target)
+    if could_have_happened(real, buckets) and greatest is some(end) {
+      end >= measure.of(real, target)
     }
   } by {
-    nothing_is_above(measure, greatest, real.times, buckets, target)
+    nothing_is_above(measure, greatest, real, buckets, target)
   }
 
   prove every bound: Int {
     if (if greatest is some(end) { end >= bound } else { true }) {
       any real: History {
-        could_have_happened(real.times, buckets) and measure.of(real.times, target) >= bound
+        could_have_happened(real, buckets) and measure.of(real, target) >= bound
       }
     }
   } by {
@@ -195,18 +192,18 @@ proof fn greatest_is_exact(measure: Measure, greatest: Int?, buckets: [Bucket], 
 proof fn nothing_is_below(
   measure: Measure,
   least: Int?,
-  times: [List<Int>],
+  real: History,
   buckets: [Bucket],
   target: Target,
 ) {
   require total(buckets) > 0, measure.is_least_by_formula(least, buckets, target)
-  require could_have_happened(times, buckets)
+  require could_have_happened(real, buckets)
 
-  claim if least is some(end) { end <= measure.of(times, target) }
+  claim if least is some(end) { end <= measure.of(real, target) }
 
-  percentile.real_counts(times, buckets, target.limit)
-  real_total(times, buckets)
-  spec (fast, requests) = (within(times, target.limit), times.sum(group => group.size))
+  percentile.real_counts(real, buckets, target.limit)
+  real_total(real, buckets)
+  spec (fast, requests) = (real.within(target.limit), real.requests())
   if not hides_slow(buckets, target.limit) {
     share_grows(surely_within(buckets, target.limit), total(buckets), fast, requests)
   }
@@ -215,19 +212,19 @@ proof fn nothing_is_below(
 proof fn nothing_is_above(
   measure: Measure,
   greatest: Int?,
-  times: [List<Int>],
+  real: History,
   buckets: [Bucket],
   target: Target,
 ) {
   require total(buckets) > 0, measure.is_greatest_by_formula(greatest, buckets, target)
-  require could_have_happened(times, buckets)
+  require could_have_happened(real, buckets)
 
-  claim if greatest is some(end) { end >= measure.of(times, target) }
+  claim if greatest is some(end) { end >= measure.of(real, target) }
 
-  percentile.real_counts(times, buckets, target.limit)
-  real_total(times, buckets)
+  percentile.real_counts(real, buckets, target.limit)
+  real_total(real, buckets)
   counts_are_in_order(buckets, target.limit)
-  spec (fast, requests) = (within(times, target.limit), times.sum(group => group.size))
+  spec (fast, requests) = (real.within(target.limit), real.requests())
   allowance_grows(total(buckets), requests, target.percent)
   if not hides_fast(buckets, target.limit) {
     share_grows(fast, requests, possibly_within(buckets, target.limit), total(buckets))
@@ -250,7 +247,7 @@ proof fn least_is_reached(
   require if least is some(end) { end <= bound }
 
   claim any real: History {
-    could_have_happened(real.times, buckets) and measure.of(real.times, target) <= bound
+    could_have_happened(real, buckets) and measure.of(real, target) <= bound
   }
 
   if measure is :slow | :allowed {
@@ -272,7 +269,7 @@ proof fn greatest_is_reached(
   require if greatest is some(end) { end >= bound }
 
   claim any real: History {
-    could_have_happened(real.times, buckets) and measure.of(real.times, target) >= bound
+    could_have_happened(real, buckets) and measure.of(real, target) >= bound
   }
 
   counts_are_in_order(buckets, target.limit)
@@ -281,8 +278,8 @@ proof fn greatest_is_reached(
     slowest_can_happen(buckets, target.limit, missed)
   } else {
     fastest_can_happen(buckets, target.limit, missed)
-    spec real = History { times: extreme(buckets, target.limit, false, missed) }
-    prove could_have_happened(real.times, buckets) and measure.of(real.times, target) >= bound by {
+    spec real = extreme(buckets, target.limit, false, missed)
+    prove could_have_happened(real, buckets) and measure.of(real, target) >= bound by {
       cases measure
     }
   }

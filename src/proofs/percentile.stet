@@ -23,11 +23,11 @@ spec fn same_extremes(merged: Histogram, percent: Percent, limit: Int) -> Bool {
 }
 
 // Bounds the real numbers of fast and slow requests.
-pub proof fn real_counts(times: [List<Int>], buckets: [Bucket], limit: Int) {
-  require could_have_happened(times, buckets)
+pub proof fn real_counts(real: History, buckets: [Bucket], limit: Int) {
+  require could_have_happened(real, buckets)
 
-  spec fast = within(times, limit)
-  spec slow = times.sum(group => group.size) - fast
+  spec fast = real.within(limit)
+  spec slow = real.requests() - fast
   claim fast >= surely_within(buckets, limit)
   claim slow >= total(buckets) - possibly_within(buckets, limit)
   claim fast <= possibly_within(buckets, limit)
@@ -37,20 +37,20 @@ pub proof fn real_counts(times: [List<Int>], buckets: [Bucket], limit: Int) {
 
   if buckets.size > 0 {
     last = buckets.size - 1
-    real_counts(times[..last], buckets[..last], limit)
-    prove fits(times[last], buckets[last])
-    count_range(times[last], time => time <= limit)
+    real_counts(real.without_last_bucket(), buckets[..last], limit)
+    prove history.fits(real.times[last], buckets[last])
+    count_range(real.times[last], time => time <= limit)
   }
 }
 
 // Whatever really happened lies between the worst case and the best.
-pub proof fn truth_is_between(times: [List<Int>], buckets: [Bucket], percent: Percent, limit: Int) {
-  require could_have_happened(times, buckets)
+pub proof fn truth_is_between(real: History, buckets: [Bucket], percent: Percent, limit: Int) {
+  require could_have_happened(real, buckets)
 
-  claim if holds_at_worst(buckets, percent, limit) { holds(times, percent, limit) }
-  claim if holds(times, percent, limit) { holds_at_best(buckets, percent, limit) }
+  claim if holds_at_worst(buckets, percent, limit) { holds(real, percent, limit) }
+  claim if holds(real, percent, limit) { holds_at_best(buckets, percent, limit) }
 
-  real_counts(times, buckets, limit)
+  real_counts(real, buckets, limit)
 }
 
 proof fn extremes_enclose_the_truth(span: Span, buckets: [Bucket], percent: Percent) {
@@ -58,11 +58,11 @@ proof fn extremes_enclose_the_truth(span: Span, buckets: [Bucket], percent: Perc
 
   claim encloses(span, buckets, percent)
 
-  prove every times: List<List<Int>>, limit: Int {
-    if could_have_happened(times, buckets) {
-      if holds(times, percent, limit) { limit >= span.low } else { limit < span.high }
+  prove every real: History, limit: Int {
+    if could_have_happened(real, buckets) {
+      if holds(real, percent, limit) { limit >= span.low } else { limit < span.high }
     }
   } by {
-    truth_is_between(times, buckets, percent, limit)
+    truth_is_between(real, buckets, percent, limit)
   }
 }
