@@ -36,3 +36,13 @@ pub spec fn surely_within(buckets: [Bucket], limit: Int) -> Int {
 pub spec fn possibly_within(buckets: [Bucket], limit: Int) -> Int {
   buckets.sum(bucket => if bucket.span.low <= limit { bucket.count } else { 0 })
 }
+
+// A saturated counter may have missed requests that took longer than `limit`.
+pub spec fn hides_slow(buckets: [Bucket], limit: Int) -> Bool {
+  any bucket in buckets { bucket.is_saturated and bucket.span.high > limit }
+}
+
+// A saturated counter may have missed requests that took no longer than `limit`.
+pub spec fn hides_fast(buckets: [Bucket], limit: Int) -> Bool {
+  any bucket in buckets { bucket.is_saturated and bucket.span.low <= limit }
+}

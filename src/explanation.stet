@@ -2,7 +2,8 @@
 part proofs/explanation
 
 import ./bucket {
-  Bucket, Count, Span, count_in, is_saturated_in, possibly_within, surely_within, total,
+  Bucket, Count, Span, count_in, hides_fast, hides_slow, is_saturated_in, possibly_within,
+  surely_within, total,
 }
 import ./histogram { Histogram }
 import ./history { History, could_have_happened }

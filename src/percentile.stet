@@ -2,7 +2,9 @@
 // within.
 part proofs/percentile
 
-import ./bucket { Bucket, Count, Micros, Span, possibly_within, surely_within, total }
+import ./bucket {
+  Bucket, Count, Micros, Span, hides_fast, hides_slow, possibly_within, surely_within, total,
+}
 import ./histogram { Histogram }
 import ./history { History, could_have_happened }
 
@@ -29,14 +31,13 @@ pub spec fn is_enough(part: Int, whole: Int, percent: Percent) -> Bool {
 // reaches past the limit hides any number of slow ones.
 pub spec fn holds_at_worst(buckets: [Bucket], percent: Percent, limit: Int) -> Bool {
   is_enough(surely_within(buckets, limit), total(buckets), percent)
-    and not any bucket in buckets { bucket.is_saturated and bucket.span.high > limit }
+    and not hides_slow(buckets, limit)
 }
 
 // The best case is enough. Hidden fast requests can outnumber the slow ones, but never reach 100%.
 pub spec fn holds_at_best(buckets: [Bucket], percent: Percent, limit: Int) -> Bool {
   is_enough(possibly_within(buckets, limit), total(buckets), percent)
-    or (percent < 100
-      and any bucket in buckets { bucket.is_saturated and bucket.span.low <= limit })
+    or (percent < 100 and hides_fast(buckets, limit))
 }
 
 // The true percentile is inside `span`, wherever the requests fell.

@@ -1,4 +1,6 @@
 // Decodes the packed format of FORMAT.md.
+part specs/record, proofs/record
+
 import crc
 import cursor { Cursor }
 import ./bucket { Bucket, Span }
@@ -34,12 +36,6 @@ pub fn packed_size(packed: [u8]) -> Size {
   header_size + Int(body_size) + checksum_size
 }
 
-spec fn marks_saturation(buckets: [Bucket], limit: Int) -> Bool {
-  every bucket in buckets {
-    bucket.count <= limit and bucket.is_saturated == (bucket.count == limit)
-  }
-}
-
 // Decodes the record that `packed` starts with.
 pub fn decode(packed: [u8]) -> Record {
   // A bucket is marked as saturated exactly when it's at the limit of the record's generation.
@@ -63,58 +59,6 @@ pub fn decode(packed: [u8]) -> Record {
   }
 
   Record { function, buckets }
-}
-
-// `contents` is exactly these records, one after another. The sizes are written out as FORMAT.md
-// gives them, so that a slip in `packed_size` can't get into this too.
-pub spec fn packs(contents: [u8], records: [Record]) -> Bool {
-  if records.is_empty() { return contents.is_empty() }
-  if contents.size < 5 { return false }
-
-  size = 5 + 256 * Int(contents[3]) + Int(contents[4]) + 4
-  size <= contents.size
-    and (decode(contents[..size]) returns decoded and decoded == records[0])
-    and packs(contents[size..], records[1..])
-}
-
-pub proof fn files_can_be_joined(a: [u8], in_a: [Record], b: [u8], in_b: [Record]) {
-  require packs(a, in_a), packs(b, in_b)
-
-  claim packs(a + b, in_a + in_b)
-
-  if not in_a.is_empty() {
-    size = 5 + 256 * Int(a[3]) + Int(a[4]) + 4
-    files_can_be_joined(a[size..], in_a[1..], b, in_b)
-  }
-}
-
-// The size of the record that `contents` starts with, or none if they end before it does.
-pub spec fn first_size(contents: [u8]) -> Int? {
-  if contents.size < 5 { return none }
-
-  size = 5 + 256 * Int(contents[3]) + Int(contents[4]) + 4
-  if size <= contents.size { size } else { none }
-}
-
-pub spec fn starts_sound(contents: [u8]) -> Bool {
-  first_size(contents) is some(size) and decode(contents[..size]) returns _
-}
-
-// Leaves off a last record that's unfinished.
-pub spec fn whole_records(contents: [u8]) -> [u8] {
-  size = first_size(contents) else return []
-  contents[..size] + whole_records(contents[size..])
-}
-
-pub proof fn only_the_rest_is_left_off(whole: [u8], records: [Record], rest: [u8]) {
-  require packs(whole, records), first_size(rest) is none
-
-  claim whole_records(whole + rest) == whole
-
-  if not records.is_empty() {
-    size = 5 + 256 * Int(whole[3]) + Int(whole[4]) + 4
-    only_the_rest_is_left_off(whole[size..], records[1..], rest)
-  }
 }
 
 fn read_name(edit body: Cursor) -> FunctionName {

@@ -19,14 +19,6 @@ spec fn repeated(time: Int, count: Int) -> List<Int> {
   if count <= 0 { [] } else { repeated(time, count - 1) + [time] }
 }
 
-spec fn hides_slow(buckets: [Bucket], limit: Int) -> Bool {
-  any bucket in buckets { bucket.is_saturated and bucket.span.high > limit }
-}
-
-spec fn hides_fast(buckets: [Bucket], limit: Int) -> Bool {
-  any bucket in buckets { bucket.is_saturated and bucket.span.low <= limit }
-}
-
 proof fn slowest_can_happen(buckets: [Bucket], limit: Int, missed: Int) {
   require missed >= 0
 

@@ -30,10 +30,8 @@ pub proof fn real_counts(real: History, buckets: [Bucket], limit: Int) {
   spec slow = real.requests() - fast
   claim fast >= surely_within(buckets, limit)
   claim slow >= total(buckets) - possibly_within(buckets, limit)
-  claim fast <= possibly_within(buckets, limit)
-    or any bucket in buckets { bucket.is_saturated and bucket.span.low <= limit }
-  claim slow <= total(buckets) - surely_within(buckets, limit)
-    or any bucket in buckets { bucket.is_saturated and bucket.span.high > limit }
+  claim fast <= possibly_within(buckets, limit) or hides_fast(buckets, limit)
+  claim slow <= total(buckets) - surely_within(buckets, limit) or hides_slow(buckets, limit)
 
   if buckets.size > 0 {
     last = buckets.size - 1
