@@ -10,10 +10,9 @@ import ./input/reading { Repeated, read_fleet }
 import ./input/snapshot { Changed }
 import ./input/stream { BadRecord }
 import ./record { Record }
-import ./report { Extras, Section, is_report_of }
+import ./report { Extras, Listing, Section, is_report_of }
 import ./targets { Targets }
 import ./verdict { Verdict }
-import ./input/reading
 
 // Only records that the old decoder has confirmed are merged.
 claim before Fleet.add(_, decoded) {
@@ -79,17 +78,15 @@ fn read_targets(file: cli.File?) -> Targets {
   }
 }
 
-fn print_report(sections: [Section], explains: Bool, only_problems: Bool) {
-  claim if succeeds {
-    io.printed() == report.written(sections, explains, only_problems)
-  }
+fn print_report(sections: [Section], extras: Extras, listing: Listing) {
+  claim if succeeds { io.printed() == report.written(sections, extras, listing) }
 
   io.with_stdout(add => {
     for section in sections {
-      if not only_problems or section.needs_attention() { add("{section.text()}\n") }
+      if listing == :every_section or section.needs_attention() { add("{section.text()}\n") }
     }
 
-    add(report.ending(sections, explains))
+    add(report.ending(sections, extras))
   })
 }
 
@@ -97,21 +94,21 @@ fn run(options: Options) -> Verdict {
   goals = read_targets(options.targets)
   extras = Extras { buckets: options.buckets, explanations: options.explain }
   sections = report.sections(read_fleet(options.files), goals, extras)
-  print_report(sections, options.explain, options.problems)
+  print_report(sections, extras, if options.problems { :only_problems } else { :every_section })
   report.overall(sections)
 }
 
 pub fn main() -> u8 {
   // What's printed is a true report on the files that the command line names.
-  claim before print_report(sections, explains, only_problems) {
+  claim before print_report(sections, extras, listing) {
     any cli.read<Options>(_, _, _, _, _) returned options {
       any read_targets(file) returned goals {
         any read_fleet(files) returned all {
           identical((file, files), (options.targets, options.files))
-            and explains == options.explain
-            and only_problems == options.problems
+            and extras.explanations == options.explain
+            and (listing == :only_problems) == options.problems
             and is_report_of(sections, all.records, goals)
-            and report.is_explained_as_asked(sections, all.records, explains)
+            and report.is_explained_as_asked(sections, all.records, extras)
         }
       }
     }

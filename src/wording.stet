@@ -2,20 +2,16 @@
 part of report
 
 // The sections that are listed, each with a blank line after it, and then the summary of them all.
-pub spec fn written(all: [Section], explains: Bool, only_problems: Bool) -> [u8] {
+pub spec fn written(all: [Section], extras: Extras, listing: Listing) -> [u8] {
   listed = all.flat_map(section => {
-    if only_problems and not section.needs_attention() {
+    if listing == :only_problems and not section.needs_attention() {
       []
     } else {
       section.written() + "\n".bytes
     }
   })
 
-  listed + written_ending(all, explains)
-}
-
-spec fn written_ending(all: [Section], explains: Bool) -> [u8] {
-  if explains { written_summary(all) + written_doubt_summary(all) } else { written_summary(all) }
+  listed + written_ending(all, extras)
 }
 
 // A heading, and then the text of each row.
@@ -125,59 +121,4 @@ fn span_text(span: Span) -> Text {
 fn time_text(micros: Micros) -> Text {
   duration = Duration.checked_from_micros(micros) else return "{micros}µs"
   time.format_duration(duration)
-}
-
-spec fn written_summary(all: [Section]) -> [u8] {
-  tally(all, :met)
-    + " met, "
-    + tally(all, :missed)
-    + " missed, "
-    + tally(all, :unknown)
-    + " can't be judged\n"
-}
-
-spec fn tally(all: [Section], outcome: Verdict) -> [u8] {
-  decimal_with_commas(all.count(section => section.verdict == outcome))
-}
-
-fn summary(all: [Section]) -> Text {
-  claim result.bytes == written_summary(all)
-
-  tallies = Verdict.all.map(outcome => {
-    "{all.count(section => section.verdict == outcome).with_commas()} {outcome.label}"
-  })
-
-  tallies.join(", ") + "\n"
-}
-
-spec fn written_doubt_summary(all: [Section]) -> [u8] {
-  "targets in doubt: ".bytes
-    + doubt_tally(all, :generation(:first))
-    + " by generation 1, "
-    + doubt_tally(all, :generation(:second))
-    + " by generation 2, "
-    + doubt_tally(all, :generation(:third))
-    + " by generation 3, "
-    + doubt_tally(all, :saturation)
-    + " by saturation\n"
-}
-
-spec fn doubt_tally(all: [Section], cause: Cause) -> [u8] {
-  decimal_with_commas(all.sum(section => section.rows.count(row => row.is_in_doubt_by(cause))))
-}
-
-fn doubt_summary(all: [Section]) -> Text {
-  claim result.bytes == written_doubt_summary(all)
-
-  var text = "targets in doubt: "
-  text.add("{targets_in_doubt(all, :generation(:first)).with_commas()} by generation 1, ")
-  text.add("{targets_in_doubt(all, :generation(:second)).with_commas()} by generation 2, ")
-  text.add("{targets_in_doubt(all, :generation(:third)).with_commas()} by generation 3, ")
-  text + "{targets_in_doubt(all, :saturation).with_commas()} by saturation\n"
-}
-
-pub fn ending(all: [Section], explains: Bool) -> Text {
-  claim result.bytes == written_ending(all, explains)
-
-  if explains { summary(all) + doubt_summary(all) } else { summary(all) }
 }

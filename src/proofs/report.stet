@@ -37,6 +37,7 @@ proof fn rows_are_only_explained(
     == percentile_rows(merged, goals)
   prove bucket_rows(merged).map(row => row.unexplained()) == bucket_rows(merged)
   prove saturation_rows(merged).map(row => row.unexplained()) == saturation_rows(merged)
-  prove target_rows(merged, goals, true).map(row => row.unexplained())
-    == target_rows(merged, goals, false)
+  prove target_rows(merged, goals, Extras { buckets, explanations: true })
+      .map(row => row.unexplained())
+    == target_rows(merged, goals, Extras { buckets, explanations: false })
 }
