@@ -143,6 +143,9 @@ pub fn explain(merged: Histogram, target: Target) -> Explanation? {
 
   if merged.requests == 0 { return none }
 
+  prove (any bucket in merged.buckets { bucket.is_saturated })
+    == any bucket in merged.added { bucket.is_saturated }
+
   Explanation {
     ranges: ranges(merged, target),
     doubts: doubts(merged, target.limit),

@@ -122,17 +122,17 @@ spec fn Ranges.follow_formulas(self, buckets: [Bucket], target: Target) -> Bool 
 proof fn formulas_are_exact(found: Ranges, buckets: [Bucket], target: Target) {
   require total(buckets) > 0, found.follow_formulas(buckets, target)
 
-  claim found.are_exact(buckets, target)
-
   // The same two lemmas serve each of the four ranges.
-  least_is_exact(:slow, found.slow.least, buckets, target)
-  greatest_is_exact(:slow, found.slow.greatest, buckets, target)
-  least_is_exact(:allowed, found.allowed.least, buckets, target)
-  greatest_is_exact(:allowed, found.allowed.greatest, buckets, target)
-  least_is_exact(:left, found.left.least, buckets, target)
-  greatest_is_exact(:left, found.left.greatest, buckets, target)
-  least_is_exact(:within_rounded_down, found.within.least.units, buckets, target)
-  greatest_is_exact(:within_rounded_up, found.within.greatest.units, buckets, target)
+  claim found.are_exact(buckets, target) by {
+    least_is_exact(:slow, found.slow.least, buckets, target)
+    greatest_is_exact(:slow, found.slow.greatest, buckets, target)
+    least_is_exact(:allowed, found.allowed.least, buckets, target)
+    greatest_is_exact(:allowed, found.allowed.greatest, buckets, target)
+    least_is_exact(:left, found.left.least, buckets, target)
+    greatest_is_exact(:left, found.left.greatest, buckets, target)
+    least_is_exact(:within_rounded_down, found.within.least.units, buckets, target)
+    greatest_is_exact(:within_rounded_up, found.within.greatest.units, buckets, target)
+  }
 }
 
 proof fn least_is_exact(measure: Measure, least: Int?, buckets: [Bucket], target: Target) {
@@ -217,7 +217,6 @@ proof fn nothing_is_above(
   real_total(real, buckets)
   counts_are_in_order(buckets, target.limit)
   spec (fast, requests) = (real.within(target.limit), real.requests())
-  allowance_grows(total(buckets), requests, target.percent)
   if not hides_fast(buckets, target.limit) {
     share_grows(fast, requests, possibly_within(buckets, target.limit), total(buckets))
   }
@@ -279,12 +278,6 @@ proof fn greatest_is_reached(
 
 proof fn counts_are_in_order(buckets: [Bucket], limit: Int) {
   claim 0 <= surely_within(buckets, limit) <= possibly_within(buckets, limit) <= total(buckets)
-}
-
-proof fn allowance_grows(fewer: Int, more: Int, percent: Percent) {
-  require fewer <= more
-
-  claim 0 <= most_allowed(more, percent) - most_allowed(fewer, percent) <= more - fewer
 }
 
 // The second outcome has as many fast requests or more, and as many slow ones or fewer.

@@ -33,10 +33,6 @@ proof fn rows_are_only_explained(
   claim section_for(function, merged, goals, Extras { buckets, explanations: true })
     .only_explains(section_for(function, merged, goals, Extras { buckets, explanations: false }))
 
-  prove percentile_rows(merged, goals).map(row => row.unexplained())
-    == percentile_rows(merged, goals)
-  prove bucket_rows(merged).map(row => row.unexplained()) == bucket_rows(merged)
-  prove saturation_rows(merged).map(row => row.unexplained()) == saturation_rows(merged)
   prove target_rows(merged, goals, Extras { buckets, explanations: true })
       .map(row => row.unexplained())
     == target_rows(merged, goals, Extras { buckets, explanations: false })

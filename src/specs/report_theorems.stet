@@ -34,6 +34,7 @@ pub proof fn leaving_out_hides_nothing(
   claim total(buckets) > 0 and not goals.is_empty()
   claim every bucket in buckets { not bucket.is_saturated }
   claim every target in goals { percentile.holds(real, target.percent, target.limit) } by {
+    // Each target held in the worst case, and what happened was no worse.
     percentile.truth_is_between(real, buckets, target.percent, target.limit)
   }
 }
