@@ -18,10 +18,9 @@ None.
 ## Other rules
 - A percentile is the shortest time that at least that share of requests stayed within. Nothing is interpolated, and both bounds are included.
 - Functions are listed by the bytes of their names. Each shows p50, p90, p99, p99.9 and the percentiles of its targets.
-- A function can't be judged if it has no target or no requests. One that only the targets file names is listed too.
 - The targets file is UTF-8, and its lines end with LF or CR LF. Any other line break between words is refused, even in a comment.
-- A target's percentile is above 0 and at most 100, with up to six decimals. Its time needs a unit unless it's 0, and any fraction of a microsecond is dropped.
-- A saturated counter stands for its limit or any number more, and only stops a verdict that such a number could overturn.
+- A target's percentile is above 0 and at most 100, with up to six decimals. Any fraction of a microsecond is dropped from its time.
+- A saturated counter only stops a verdict that the requests that it missed could overturn.
 - Saturated counters of one function that cover the same times share one SATURATED row. Saturation only changes the exit code by changing a verdict.
 - In `--explain`, requests that a saturated counter missed raise the number allowed too.
 - A range of `--explain` is one number if both ends read the same. Counts have commas, and a share has no trailing zeros.

@@ -1,16 +1,31 @@
 # latency
-Reads a serverless platform's packed timing histograms, merges three generations of bucket layouts, and gives a lower and an upper bound for each percentile. It says whether each function met its target, missed it or can't be judged.
+This command tells you whether each function of a serverless platform was as fast as it should be.
 
-It takes over from the Go decoder in legacy/, and has that decoder, in a sandbox, confirm every record that it reads. FORMAT.md describes the format.
+The platform doesn't keep the time of each request. It divides time into *buckets*, such as 5 to 10 ms, and packs a count for each into a *record* of one function's requests. This program merges such records, and gives a lower and an upper bound for each percentile. It then says whether each function met its targets, missed one or can't be judged. A target is only called met if it holds wherever the requests fell within their buckets.
+
+Two things can widen the bounds:
+
+- The buckets' edges have changed over the years. Each layout of them is a *generation*, and there are three, numbered 1 to 3. A function's records may be of any mix of them.
+- A bucket's counter stops at a limit, which is only 65,535 in generation 1. A counter that has reached its limit is *saturated*. It may have missed any number of requests, so the report always flags it.
+
+The program takes over from the old Go decoder in legacy/, and has that decoder, in a sandbox, confirm every record that it reads. FORMAT.md describes the records.
 
 ## Running it
-Building needs Stet, Go and a C compiler. Keep the folder main.foreign beside the program.
+You need Stet, Go and a C compiler. Run these in the project's top folder:
 
     stet build
     go run ./legacy/cmd/histpack < example/timings.txt > tmp/day.lh
     tmp/main --targets example/targets.txt tmp/day.lh
 
-The second line packs some timings with the old encoder. The third prints example/report.txt, which includes:
+The first line builds the program as tmp/main. If you move it, keep the folder main.foreign beside it. The second line packs some timings into records. The third prints this report, and exits with 1 because `search` missed its target:
+
+    checkout: met
+      requests   16,479
+      p50        10.001ms to 15.999ms
+      p90        12.288ms to 25ms
+      p99        163.84ms to 196.607ms
+      p99.9      163.84ms to 250ms
+      target     p99 within 250ms: met
 
     resize: can't be judged
       requests   at least 9,065,535
@@ -21,13 +36,21 @@ The second line packs some timings with the old encoder. The third prints exampl
       target     p99 within 100ms: can't be judged
       SATURATED  a counter for 256ms to 511.999ms hit its limit
 
-Over 99% of the counted requests were fast, but a slow bucket's counter stopped, and may hide any number more.
+    search: missed
+      requests   1,000
+      p50        50.001ms to 100ms
+      p90        50.001ms to 100ms
+      p99        2.500001s to 5s
+      p99.9      2.500001s to 5s
+      target     p99 within 1s: missed
 
-Name any number of files, or none to read standard input. `--buckets` also lists the merged counts.
+    1 met, 1 missed, 1 can't be judged
 
-**Check that the files are the right ones, and whole.** The format has no record ids or end marker. So a copied file counts twice, and one that's empty, cut between records or half rewritten when the run begins can look complete. Any of these can turn a miss into exit code 0.
+The row `p99` gives the bounds on the time that 99% of the requests stayed within. `resize` can't be judged, although over 99% of its counted requests were fast, because a slow bucket's counter is saturated.
 
-A line of the targets file, such as `checkout p99 250ms`, means that at least 99% of checkout's requests take 250 ms or less. A function may have several lines, and has to meet them all. `*` stands for each function with no line of its own, and `#` starts a comment.
+You can name any number of files. If you name none, the program reads standard input. Standard input is ignored once a file is named.
+
+**Check that the files are the right ones, and whole.** The format has no record ids or end marker. So a copied file counts twice, and one that's empty, cut between records or half rewritten when the run begins can look complete. Any of these can turn a miss into exit code 0, with no warning.
 
 | Exit code | Meaning |
 |-|-|
@@ -39,23 +62,29 @@ A line of the targets file, such as `checkout p99 250ms`, means that at least 99
 | 101 or 102 | The program or the old decoder crashed, or memory ran out |
 | 141 | Whatever was reading the report stopped early, as `head` does |
 
-A million records take five to ten seconds. Memory grows with the number of functions and not of records, and is about 50 MB for 10,000 functions.
+A million ordinary records take five to ten seconds, and a million with all 94 of generation 3's buckets filled take about 25 seconds. Memory grows with the number of functions and not of records. It's about 50 MB for 10,000 functions, and can be about 130 MB with `--buckets --explain`.
 
-## Files that change during a run
-A report counts the records that the named files held when the run began. Anything that's appended later is left for the next run. The targets file is read once, just before that moment, and later changes to it are ignored.
+## The targets file
+`--targets FILE`, or `-t FILE`, names the file of targets. This is the example's:
 
-**A file may grow, but it has to keep the bytes that it had.** The program first notes each file's identity and size, and then takes a checksum of that many bytes. When a file's turn comes, it reads just those. If the file is gone by then, is another file or has other bytes, there's no report, the exit code is 2, and the message names the file. The same goes for one that has been replaced or is shorter by the time that all are read. Removing a file that has been read does no harm.
+    # Function, percentile and time limit. * stands for each function with no line of its own.
+    checkout p99 250ms
+    resize   p99 100ms
+    *        p99 1s
 
-A last record that was unfinished when the run began is left for the next run too, if it's whole and sound by the time that all are read. Otherwise it's refused like any damage.
+The line `checkout p99 250ms` means that at least 99% of checkout's requests should take 250 ms or less. A function may have several lines, and has to meet them all. A `#` starts a comment. A function can't be judged if it has no target or no requests, and one that only this file names is listed too.
 
-These are the limits:
+`*` stands for each function with no line of its own. **A function's own line turns off every `*` line for it,** even those for other percentiles. So with `* p99 1ms` and `f p50 1s`, `f` is judged on its p50 alone.
 
-- **A writer that stalls gets a quarter of a second more** once all are read. After that, its record is refused as cut short, even if it's finished later. A file that had an unfinished record also has to be there still.
-- **Until a file's checksum is taken, it's judged by its size and its time of change.** That lasts as long as a plain read of the files, which is a small part of the run. A file that's rewritten or made again in that time passes for an append if it keeps its inode and ends up longer. So does one that's rewritten within a tick of the disk's clock after its last change. One that's only touched in that time, as by `chmod`, is refused unless it grows.
-- **A job that's half done when the run begins is counted as it stands.** Between `cat hour >> day` and `rm hour`, both files hold the hour, so it can count twice. The sizes are noted one after another, a few microseconds apart, and an append in that time may or may not count.
-- **Pipes and standard input have no checksum,** and are read to their end. An unfinished record there is always refused, so name a file that's growing, and don't pass it with `<`.
+A time needs a unit, unless it's 0. The units are `ns`, `us` or `µs`, `ms`, `s`, `m` for minutes, `h`, `d`, `w` and `y`, and you can write `1.5s` or `1m30s`. **`250m` is 250 minutes,** so take care not to drop the `s` of `250ms`.
 
-## Listing only the problems
+## Options
+You can combine any of these, and `--help` lists them.
+
+### Listing the buckets
+`--buckets`, or `-b`, adds a row for each of a function's merged buckets, with its times and its count.
+
+### Listing only the problems
 `--problems`, or `-p`, leaves out the section of each function that met its targets. A function that missed a target or can't be judged is still listed, whole and in the usual order. **So is one that met its targets but has a saturated counter,** since such a counter is always flagged.
 
 The summary and the line `targets in doubt` still count every function, and the exit code is the same. If no section is left, the output starts with the summary:
@@ -64,7 +93,7 @@ The summary and the line `targets in doubt` still count every function, and the 
 
 `--buckets` and `--explain` add their rows to the sections that are listed.
 
-## Explaining a verdict
+### Explaining a verdict
 `--explain`, or `-e`, adds rows under each target of a function that has requests:
 
       target     p99 within 50ms: can't be judged
@@ -90,7 +119,32 @@ One more line follows the summary:
 
 Each target that can't be judged counts once for each generation among its `doubt` rows, and once for saturation if its function has a saturated counter.
 
+## Making records with histpack
+histpack is the old Go encoder's command, which the example uses. It turns each line of timings into one record, and writes the records to standard output. A line holds a function's name, a generation, and any number of `TIME*REQUESTS`:
+
+    checkout 1 12ms*4000 90ms*150
+
+That makes a record of generation 1, in which 4,000 of checkout's requests took 12 ms and 150 took 90 ms. A time has to be a whole number of microseconds.
+
+**histpack reads only standard input, and ignores its arguments.** So write `histpack < timings.txt`, since `histpack timings.txt` never reads that file.
+
+## Files that change during a run
+A report counts the records that the named files held when the run began. Anything that's appended later is left for the next run. The targets file is read once, just before that moment, and later changes to it are ignored.
+
+**A file may grow, but it has to keep the bytes that it had.** The program first notes each file's identity and size, and then takes a checksum of that many bytes. When a file's turn comes, it reads just those. If the file is gone by then, is another file or has other bytes, there's no report, the exit code is 2, and the message names the file. The same goes for one that has been replaced or is shorter by the time that all are read. Removing a file that has been read does no harm.
+
+A last record that was unfinished when the run began is left for the next run too, if it's whole and sound by the time that all are read. Otherwise it's refused like any damage.
+
+These are the limits:
+
+- **A writer that stalls gets a quarter of a second more** once all are read. After that, its record is refused as cut short, even if it's finished later. A file that had an unfinished record also has to be there still.
+- **Until a file's checksum is taken, it's judged by its size and its time of change.** That lasts as long as a plain read of the files, which is a small part of the run. A file that's rewritten or made again in that time passes for an append if it keeps its inode and ends up longer. So does one that's rewritten within a tick of the disk's clock after its last change. One that's only touched in that time, as by `chmod`, is refused unless it grows.
+- **A job that's half done when the run begins is counted as it stands.** Between `cat hour >> day` and `rm hour`, both files hold the hour, so it can count twice. The sizes are noted one after another, a few microseconds apart, and an append in that time may or may not count.
+- **Pipes and standard input have no checksum,** and are read to their end. An unfinished record there is always refused, so name a file that's growing, and don't pass it with `<`.
+
 ## What's proved
+Stet's compiler proves a rule for every input, while a test only tries some. `stet prove --thorough` checks the proofs, and `stet test --thorough --scripts` runs the tests.
+
 The proofs cover the way from the files to the printed report and the exit code, with these gaps:
 
 - Decoding a record, and reading a line of the targets file, are only tested. The proofs start from what those give.
@@ -114,16 +168,16 @@ Within those limits, these rules are proved:
 The old decoder has to read the same name, counts, bucket ends and saturation from every record. It's proved that no record is merged without passing that check. A whole record that the new decoder refuses is put to the old one too, and is only called damaged if both refuse it. Input that's cut short or doesn't start with `LH` is refused without asking.
 
 ## What's only tested
-The whole output and the exit code are compared with a plain model's (src/model.tests), on generated records and targets, shuffled and split between files. These rest on that and the other tests:
+The whole output and the exit code are compared with a plain model's (src/model.tests), on generated records and targets, shuffled and split between files. The following rest on that and the other tests:
 
-- That valid input gets a report. A program that refused everything would keep the rules above.
-- That decoding a record, the layouts and the counters' limits follow FORMAT.md. They're compared with the Go code, on valid and damaged records.
-- Splitting the targets file into lines, reading the name, the percentile and the time from each, and that a comment can't hide the next line.
-- That a run whose files change gives the report for the files as it found them, or is refused, and that files that only grow get their report. These are tested with generated changes on a simulated disk, and with a few on a real one (test/changes.sh).
-- That a percentile's bounds can't be narrowed, by trying every placement of a few requests.
-- Which percentiles are always shown, the order of a section's rows, and that none is repeated.
-- The words for a verdict, a percentile's name and a target's goal. For `--buckets`, the words and numbers as they're written, and that it leaves out no bucket.
-- For `--explain`, the words and numbers as they're written in its rows, the order of the doubts and that none is repeated, and which causes a target is counted under. A doubt's generation is found from its bucket's times, and that every decoded bucket is in just one layout is tested too.
-- That `--explain` and `--problems` change no error.
-- The command line, refusing a file that's named twice, the error messages, and which errors give 2 and which 4.
-- All of the Go code.
+- Valid input gets a report. A program that refused everything would still keep the proved rules.
+- Decoding a record, the layouts and the counters' limits follow FORMAT.md. They're compared with the Go code, on valid and damaged records.
+- The targets file is split into the right lines, the name, the percentile and the time are read from each, and a comment can't hide the next line.
+- A run whose files change gives the report for the files as it found them, or is refused, and files that only grow get their report. These are tested with generated changes on a simulated disk, and with a few on a real one (test/changes.sh).
+- A percentile's bounds can't be narrowed. The test tries every placement of a few requests.
+- The right percentiles are always shown, a section's rows are in order, and none is repeated.
+- A verdict, a percentile's name and a target's goal are worded rightly. So are the rows of `--buckets`, which leaves out no bucket.
+- The rows of `--explain` are worded rightly, its doubts are in order with none repeated, and a target is counted under the right causes. A doubt's generation is found from its bucket's times, so a test also checks that every decoded bucket is in just one layout.
+- `--explain` and `--problems` change no error.
+- The command line is read rightly, a file that's named twice is refused, and each error has the right message and the right one of the exit codes 2 and 4.
+- The Go code works. None of it is proved.
